@@ -1,0 +1,15 @@
+# Notes
+
+## Open questions about the spec
+- **What does a companion cite?** "Every context cited for a pair was observed with both tokens" is plain for substitutes: each token had that neighbor, on that side, at that distance. Companions needn't share a neighbor, so a companion cites the sides and distances at which the two were seen together.
+- **May a token be both a substitute and a companion?** Here it may, as in "salt and pepper", if it earns each place by that list's own evidence. Such a substitute is marked, so that a caller can drop it.
+- **How rare is too rare?** The spec gives no number. The caller chooses, and the default is fewer than 5 occurrences.
+- **What is chance?** Here it's what a token would see if each of its neighbors were drawn at random from all the other occurrences that were counted. No test of significance is applied, but by default a context that a token had only once is dropped.
+
+## Rules that must always hold
+1. My tokens are only neighbors if they were in the same sequence, within my window, and each is counted on its own side at its own distance.
+2. However I split my sequences into batches, I get exactly the same totals, and so the same answers.
+3. A token that I've supplied too rarely is reported as lacking evidence, and is never offered as an answer.
+4. Every context cited for a pair was observed with both tokens, as often as the citation says.
+5. No answer rests on an association that occurs only as often as chance, or less.
+6. Every substitute, companion and odd one out comes with a context that justifies it.
