@@ -1,0 +1,229 @@
+// Counts tokens and their neighbors. Everything here is a whole number, so nothing is rounded.
+
+// How many places apart two tokens are. Adjacent tokens are at distance 1.
+pub type Distance = Int where it >= 1
+
+// Whether a neighbor comes before the token or after it.
+pub type Side = before | after
+
+// A neighbor in a particular place. In "hot black tea", tea has "hot" before it at distance 2.
+pub data Context { side: Side, distance: Distance, neighbor: Text }
+
+// A token's position in the vocabulary. Any Map's positions fit in 32 bits, and that keeps a Pair
+// to the 16 bytes that hash fastest.
+internal type TokenId = u32
+
+// Two tokens in the order that they occurred. Each is a context of the other.
+internal data Pair { first: TokenId, second: TokenId, distance: Distance }
+
+// The totals for all the sequences that have been added.
+pub type Counts {
+  // The greatest distance at which neighbors are counted, on each side.
+  pub readonly window: Distance,
+  // How often each token occurred. None is ever removed, so ids stay valid.
+  vocabulary: Map<Text, Int>,
+  pairs: Map<Pair, Int>,
+}
+  claim every pair, _ in @pairs {
+    pair.first < @vocabulary.size and pair.second < @vocabulary.size
+  }
+
+pub fn Counts.new(window: Distance) -> Counts {
+  claim result.window == window
+  claim every token: Text { result.occurrences(token) == 0 }
+  claim every first: Text, second: Text, distance: Distance {
+    result.times_followed(first, second, distance) == 0
+  }
+
+  Counts { window, vocabulary: Map(), pairs: Map() }
+}
+
+// Counts one whole sequence, such as a sentence, a product's title or a session's events.
+pub fn Counts.add(edit self, sequence: [Str]) {
+  claim @window == old @window
+  claim every token: Text {
+    @occurrences(token) == (old self).occurrences(token) + sequence.count(each => each == token)
+  }
+
+  // Only this sequence's own pairs are added, so context never crosses from another.
+  claim every first: Text, second: Text, distance: Distance {
+    @times_followed(first, second, distance)
+      == (old self).times_followed(first, second, distance)
+        + if distance <= @window { pairs_in(sequence, first, second, distance) } else { 0 }
+  }
+
+  ids = count_tokens(edit @vocabulary, sequence)
+  count_pairs(edit @pairs, ids, @window)
+  prove every first: Text, second: Text, distance: Distance {
+    pairs_in(sequence, first, second, distance)
+      == if @id_of(first) is some(a) and @id_of(second) is some(b) {
+        pairs_in(ids, a, b, distance)
+      } else {
+        0
+      }
+  } by {
+    ids_pair_up_like_tokens(@vocabulary, sequence, ids, first, second, distance)
+  }
+}
+
+// Returns the id of each token in the sequence.
+fn count_tokens(edit vocabulary: Map<Text, Int>, sequence: [Str]) -> List<TokenId> {
+  claim are_ids_of(result, sequence, vocabulary) and keeps_ids(old vocabulary, vocabulary)
+  claim every token: Text {
+    (vocabulary.get(token) else 0)
+      == ((old vocabulary).get(token) else 0) + sequence.count(each => each == token)
+  }
+
+  var ids = List<TokenId>()
+  for at, next in sequence {
+    invariant are_ids_of(ids, sequence[..at], vocabulary) and keeps_ids(old vocabulary, vocabulary)
+    invariant every token: Text {
+      (vocabulary.get(token) else 0)
+        == ((old vocabulary).get(token) else 0) + sequence[..at].count(each => each == token)
+    }
+
+    ids.push(count_token(edit vocabulary, next, 1))
+  }
+
+  ids
+}
+
+fn count_token(edit vocabulary: Map<Text, Int>, token: Str, times: Int) -> TokenId {
+  claim vocabulary.position(token) == Int(result) and keeps_ids(old vocabulary, vocabulary)
+  claim every each: Text {
+    (vocabulary.get(each) else 0)
+      == ((old vocabulary).get(each) else 0) + if each == token { times } else { 0 }
+  }
+
+  id = vocabulary.position_or_insert(token, 0)
+  vocabulary.value_at(id) += times
+  TokenId(id)
+}
+
+fn count_pairs(edit pairs: Map<Pair, Int>, ids: [TokenId], window: Distance) {
+  claim gained_pairs_of(ids, window, old pairs, pairs)
+  claim every pair, _ in pairs {
+    (old pairs).has(pair) or (ids.has(pair.first) and ids.has(pair.second))
+  }
+
+  for at in 0..ids.size {
+    invariant gained_pairs_of(ids[..at], window, old pairs, pairs)
+    invariant every pair, _ in pairs {
+      (old pairs).has(pair) or (ids.has(pair.first) and ids.has(pair.second))
+    }
+
+    count_pairs_ending_at(edit pairs, ids, at, window)
+  }
+}
+
+fn count_pairs_ending_at(edit pairs: Map<Pair, Int>, ids: [TokenId], at: Size, window: Distance) {
+  require at < ids.size
+  claim every pair: Pair {
+    pairs.get(pair)
+      == if pair.distance <= window and pair.ends_at(ids, at) {
+        some(((old pairs).get(pair) else 0) + 1)
+      } else {
+        (old pairs).get(pair)
+      }
+  }
+
+  for distance in 1..min(window, at) + 1 {
+    invariant every pair: Pair {
+      pairs.get(pair)
+        == if pair.distance < distance and pair.ends_at(ids, at) {
+          some(((old pairs).get(pair) else 0) + 1)
+        } else {
+          (old pairs).get(pair)
+        }
+    }
+
+    pairs.get_or_insert(Pair { first: ids[at - distance], second: ids[at], distance }, 0) += 1
+  }
+}
+
+// Every different token that has been counted, in the order of their bytes.
+pub fn Counts.tokens(self) -> List<Text> { @vocabulary.keys().sorted() }
+
+pub fn Counts.occurrences(self, token: Str) -> Int { @vocabulary.get(token) else 0 }
+
+// The combined length of all the sequences.
+pub fn Counts.total_occurrences(self) -> Int { @vocabulary.values().sum() }
+
+// How many times the token was observed in the context.
+pub fn Counts.times_in(self, token: Str, context: Context) -> Int {
+  match context.side {
+    :before => @times_followed(context.neighbor, token, context.distance)
+    :after => @times_followed(token, context.neighbor, context.distance)
+  }
+}
+
+// How many times `second` came exactly `distance` places after `first`.
+pub fn Counts.times_followed(self, first: Str, second: Str, distance: Distance) -> Int {
+  first_id = @id_of(first) else return 0
+  second_id = @id_of(second) else return 0
+  @pairs.get(Pair { first: first_id, second: second_id, distance }) else 0
+}
+
+internal fn Counts.id_of(self, token: Str) -> TokenId? { TokenId(try @vocabulary.position(token)) }
+
+// The rest of this file is only for the claims and their proofs.
+
+// How many places in the sequence hold `second`, and have `first` at `distance` before them.
+spec fn pairs_in<T: Exact + Equal>(sequence: [T], first: T, second: T, distance: Distance) -> Int {
+  last = sequence.size - 1
+  if last < distance { return 0 }
+  pairs_in(sequence[..last], first, second, distance)
+    + Int(sequence[last - distance] == first and sequence[last] == second)
+}
+
+spec fn Pair.ends_at(self, ids: [TokenId], at: Int) -> Bool {
+  @distance <= at < ids.size and ids[at - @distance] == @first and ids[at] == @second
+}
+
+spec fn gained_pairs_of(
+  ids: [TokenId],
+  window: Distance,
+  before: Map<Pair, Int>,
+  after: Map<Pair, Int>,
+) -> Bool {
+  every pair: Pair {
+    (after.get(pair) else 0)
+      == (before.get(pair) else 0)
+        + if pair.distance <= window {
+          pairs_in(ids, pair.first, pair.second, pair.distance)
+        } else {
+          0
+        }
+  }
+}
+
+spec fn are_ids_of(ids: [TokenId], tokens: [Str], vocabulary: Map<Text, Int>) -> Bool {
+  ids.size == tokens.size
+    and every at in 0..ids.size { vocabulary.position(tokens[at]) == Int(ids[at]) }
+}
+
+spec fn keeps_ids(before: Map<Text, Int>, after: Map<Text, Int>) -> Bool {
+  before.size <= after.size and every id in 0..before.size { after.key_at(id) == before.key_at(id) }
+}
+
+proof fn ids_pair_up_like_tokens(
+  vocabulary: Map<Text, Int>,
+  sequence: [Str],
+  ids: [TokenId],
+  first: Str,
+  second: Str,
+  distance: Distance,
+) {
+  require are_ids_of(ids, sequence, vocabulary)
+  claim pairs_in(sequence, first, second, distance)
+    == if vocabulary.position(first) is some(a) and vocabulary.position(second) is some(b) {
+      pairs_in(ids, TokenId(a), TokenId(b), distance)
+    } else {
+      0
+    }
+
+  last = sequence.size - 1
+  if last >= 0 {
+    ids_pair_up_like_tokens(vocabulary, sequence[..last], ids[..last], first, second, distance)
+  }
+}
