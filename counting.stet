@@ -141,6 +141,95 @@ fn count_pairs_ending_at(edit pairs: Map<Pair, Int>, ids: [TokenId], at: Size, w
   }
 }
 
+// Counts that were made with different windows can't be merged, since the narrower ones would seem
+// to have had no neighbors at the greater distances.
+pub data DifferentWindows { window: Distance, batch_window: Distance }
+
+pub DifferentWindows is Shown {
+  fn text(self) -> Text {
+    "can't merge a batch whose window is {@batch_window} into counts whose window is {@window}"
+  }
+}
+
+// Adds the totals of a batch that was counted separately.
+pub fn Counts.merge(edit self, batch: Counts) fails DifferentWindows {
+  claim fails == (batch.window != old @window)
+  claim if fails { identical(self, old self) }
+  claim @window == old @window
+  claim if succeeds {
+    every token: Text {
+      @occurrences(token) == (old self).occurrences(token) + batch.occurrences(token)
+    }
+  }
+
+  claim if succeeds {
+    every first: Text, second: Text, distance: Distance {
+      @times_followed(first, second, distance)
+        == (old self).times_followed(first, second, distance)
+          + batch.times_followed(first, second, distance)
+    }
+  }
+
+  if batch.window != @window {
+    fail DifferentWindows { window: @window, batch_window: batch.window }
+  }
+
+  new_ids = merge_tokens(edit @vocabulary, batch.vocabulary)
+  merge_pairs(edit @pairs, batch.pairs, new_ids)
+}
+
+// Returns the id that each of the batch's tokens has in the vocabulary.
+fn merge_tokens(edit vocabulary: Map<Text, Int>, batch: Map<Text, Int>) -> List<TokenId> {
+  claim keeps_ids(old vocabulary, vocabulary)
+  claim result.size == batch.size
+    and every id, new_id in result { vocabulary.position(batch.key_at(id)) == Int(new_id) }
+  claim every token: Text {
+    (vocabulary.get(token) else 0)
+      == ((old vocabulary).get(token) else 0) + (batch.get(token) else 0)
+  }
+
+  var new_ids = List<TokenId>()
+  for next in 0..batch.size {
+    invariant keeps_ids(old vocabulary, vocabulary)
+    invariant new_ids.size == next
+      and every id, new_id in new_ids { vocabulary.position(batch.key_at(id)) == Int(new_id) }
+    invariant every token: Text {
+      (vocabulary.get(token) else 0)
+        == ((old vocabulary).get(token) else 0) + count_before(batch, token, next)
+    }
+
+    new_ids.push(count_token(edit vocabulary, batch.key_at(next), batch.value_at(next)))
+  }
+
+  new_ids
+}
+
+fn merge_pairs(edit pairs: Map<Pair, Int>, batch: Map<Pair, Int>, new_ids: [TokenId]) {
+  proved require every a in 0..new_ids.size, b in 0..a { new_ids[a] != new_ids[b] }
+  claim gained_entries_of(batch, batch.size, new_ids, old pairs, pairs)
+
+  for next in 0..batch.size {
+    invariant gained_entries_of(batch, next, new_ids, old pairs, pairs)
+
+    pairs.get_or_insert(batch.key_at(next).renumbered(new_ids), 0) += batch.value_at(next)
+  }
+}
+
+fn Pair.renumbered(self, new_ids: [TokenId]) -> Pair {
+  Pair { first: new_ids[@first], second: new_ids[@second], distance: @distance }
+}
+
+// Whether both have the same window and the same totals, in whatever order they were counted.
+pub fn Counts.has_same_totals(self, other: Counts) -> Bool {
+  @window == other.window
+    and @vocabulary == other.vocabulary
+    and @pairs.size == other.pairs.size
+    and @pairs.all(
+      (pair, times) => times
+        == other.times_followed(@token(pair.first), @token(pair.second), pair.distance)
+    )
+}
+
 // Every different token that has been counted, in the order of their bytes.
 pub fn Counts.tokens(self) -> List<Text> { @vocabulary.keys().sorted() }
 
@@ -166,10 +255,19 @@ pub fn Counts.times_followed(self, first: Str, second: Str, distance: Distance) 
 
 internal fn Counts.id_of(self, token: Str) -> TokenId? { TokenId(try @vocabulary.position(token)) }
 
+internal fn Counts.token(self, id: TokenId) -> Str { @vocabulary.key_at(id) }
+
 // The rest of this file is only for the claims and their proofs.
 
 // How many places in the sequence hold `second`, and have `first` at `distance` before them.
-spec fn pairs_in<T: Exact + Equal>(sequence: [T], first: T, second: T, distance: Distance) -> Int {
+internal spec fn pairs_in<T: Exact + Equal>(
+  sequence: [T],
+  first: T,
+  second: T,
+  distance: Distance,
+) -> Int {
+  claim result == 0 or (sequence.has(first) and sequence.has(second))
+
   last = sequence.size - 1
   if last < distance { return 0 }
   pairs_in(sequence[..last], first, second, distance)
@@ -195,6 +293,31 @@ spec fn gained_pairs_of(
           0
         }
   }
+}
+
+// The key's count, if it's among the first `end` entries.
+spec fn count_before<K: Key>(counts: Map<K, Int>, key: read K, end: Int) -> Int {
+  if counts.position(key) is some(at) and at < end { counts.value_at(at) } else { 0 }
+}
+
+// The batch's first `end` entries have been added under their new ids, and nothing else has
+// changed.
+spec fn gained_entries_of(
+  batch: Map<Pair, Int>,
+  end: Int,
+  new_ids: [TokenId],
+  before: Map<Pair, Int>,
+  after: Map<Pair, Int>,
+) -> Bool {
+  (every pair: Pair {
+    if pair.first < new_ids.size and pair.second < new_ids.size {
+      (after.get(pair.renumbered(new_ids)) else 0)
+        == (before.get(pair.renumbered(new_ids)) else 0) + count_before(batch, pair, end)
+    }
+  })
+    and every pair: Pair {
+      (new_ids.has(pair.first) and new_ids.has(pair.second)) or after.get(pair) == before.get(pair)
+    }
 }
 
 spec fn are_ids_of(ids: [TokenId], tokens: [Str], vocabulary: Map<Text, Int>) -> Bool {

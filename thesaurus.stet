@@ -8,3 +8,4 @@ pub type Counts = counting.Counts
 pub type Context = counting.Context
 pub type Distance = counting.Distance
 pub type Side = counting.Side
+pub type DifferentWindows = counting.DifferentWindows

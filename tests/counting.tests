@@ -1,4 +1,4 @@
-import thesaurus { Counts }
+import thesaurus { Counts, DifferentWindows }
 import ./model
 import ./samples { Letter, SmallWindow, after, before, counted, letter_contexts, spelled, split }
 
@@ -44,4 +44,44 @@ test "counts match a scan of the sequences" (letters: List<List<Letter>>, window
         == if context.distance <= window { times } else { 0 }
     }
   }
+}
+
+type BatchNumber = Int where 0 <= it < 3
+
+test "batches give the same totals" (
+  dealt: List<(BatchNumber, List<Letter>)>,
+  window: SmallWindow,
+) {
+  whole = counted(spelled(dealt.map(((_, letters)) => letters)), window)
+  var merged = Counts(window)
+  for number in 0..3 {
+    batch = dealt.filter(((each, _)) => each == number).map(((_, letters)) => letters)
+    merged.merge(counted(spelled(batch), window))
+  }
+
+  expect merged.has_same_totals(whole) and whole.has_same_totals(merged)
+  expect merged.tokens() == whole.tokens()
+}
+
+test "merging counts with themselves doubles them" {
+  var counts = counted(split(["a b a"]), 2)
+  counts.merge(counts)
+  expect counts.has_same_totals(counted(split(["a b a", "a b a"]), 2))
+}
+
+test "a batch with another window is refused, and changes nothing" {
+  var counts = counted(split(["a b"]), 2)
+  expect counts.merge(counted(split(["b c"]), 3)) fails DifferentWindows {
+    window: 2,
+    batch_window: 3,
+  }
+
+  expect counts.has_same_totals(counted(split(["a b"]), 2))
+}
+
+test "totals differ if a window, a token or a pair does" {
+  counts = counted(split(["a b"]), 1)
+  expect not counts.has_same_totals(counted(split(["a b"]), 2))
+  other = counted(split(each("b a", "a\nb", "a b\nc", "a b\na").lines()), 1)
+  expect not counts.has_same_totals(other) and not other.has_same_totals(counts)
 }
