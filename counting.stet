@@ -9,6 +9,10 @@ pub type Side = before | after
 // A neighbor in a particular place. In "hot black tea", tea has "hot" before it at distance 2.
 pub data Context { side: Side, distance: Distance, neighbor: Text }
 
+pub Context is Shown {
+  fn text(self) -> Text { "{@neighbor} ({@distance} {@side.name})" }
+}
+
 // A token's position in the vocabulary. Any Map's positions fit in 32 bits, and that keeps a Pair
 // to the 16 bytes that hash fastest.
 internal type TokenId = u32
@@ -16,13 +20,16 @@ internal type TokenId = u32
 // Two tokens in the order that they occurred. Each is a context of the other.
 internal data Pair { first: TokenId, second: TokenId, distance: Distance }
 
+// A Context whose neighbor is named by its id.
+internal data ContextKey { side: Side, neighbor: TokenId, distance: Distance }
+
 // The totals for all the sequences that have been added.
 pub type Counts {
   // The greatest distance at which neighbors are counted, on each side.
   pub readonly window: Distance,
   // How often each token occurred. None is ever removed, so ids stay valid.
-  vocabulary: Map<Text, Int>,
-  pairs: Map<Pair, Int>,
+  internal readonly vocabulary: Map<Text, Int>,
+  internal readonly pairs: Map<Pair, Int>,
 }
   claim every pair, _ in @pairs {
     pair.first < @vocabulary.size and pair.second < @vocabulary.size
@@ -257,7 +264,26 @@ internal fn Counts.id_of(self, token: Str) -> TokenId? { TokenId(try @vocabulary
 
 internal fn Counts.token(self, id: TokenId) -> Str { @vocabulary.key_at(id) }
 
+internal fn Counts.context(self, key: ContextKey) -> Context {
+  Context { side: key.side, distance: key.distance, neighbor: @token(key.neighbor) }
+}
+
+// The token that has the pair's other token on the given side, and that context.
+internal fn Pair.facing(self, side: Side) -> (TokenId, ContextKey) {
+  match side {
+    :before => (@second, ContextKey { side, neighbor: @first, distance: @distance })
+    :after => (@first, ContextKey { side, neighbor: @second, distance: @distance })
+  }
+}
+
 // The rest of this file is only for the claims and their proofs.
+
+internal spec fn ContextKey.paired_with(self, token: TokenId) -> Pair {
+  match @side {
+    :before => Pair { first: @neighbor, second: token, distance: @distance }
+    :after => Pair { first: token, second: @neighbor, distance: @distance }
+  }
+}
 
 // How many places in the sequence hold `second`, and have `first` at `distance` before them.
 internal spec fn pairs_in<T: Exact + Equal>(

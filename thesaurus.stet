@@ -1,11 +1,85 @@
 // Builds a thesaurus from token sequences, by comparing the contexts in which tokens appear.
+//
+// Add sequences to a Counts, make a Thesaurus of it, and ask that about your tokens.
 
 pub module
 
-import ./counting
+import ./counting { TokenId }
+import ./profiles { Profile }
 
 pub type Counts = counting.Counts
 pub type Context = counting.Context
 pub type Distance = counting.Distance
 pub type Side = counting.Side
 pub type DifferentWindows = counting.DifferentWindows
+pub type Evidence = profiles.Evidence
+pub type Options = profiles.Options
+pub type Threshold = profiles.Threshold
+
+// It never changes. To take in more sequences, add them to a copy of its counts, and make another.
+pub type Thesaurus {
+  pub readonly counts: Counts,
+  pub readonly options: Options,
+  // Each token's profile, by its id.
+  profiles: List<Profile>,
+}
+  claim @profiles.size == @counts.vocabulary.size
+  claim every id, profile in @profiles { profile.was_observed(TokenId(id), @counts) }
+
+// The token was seen too rarely, or never, so nothing is said about it.
+pub data LacksEvidence { token: Text, occurrences: Int, needed: Int }
+
+pub LacksEvidence is Shown {
+  fn text(self) -> Text {
+    "\"{@token}\" lacks evidence: it has {@occurrences.with_noun("occurrence", "occurrences")}, and needs {@needed}"
+  }
+}
+
+// A context that a token has more often than chance.
+pub data Association { context: Context, evidence: Evidence }
+
+pub fn Thesaurus.new(take counts: Counts, options: Options = Options {}) -> Thesaurus {
+  claim identical(result.counts, old counts) and result.options == options
+
+  built = profiles.build(counts, options)
+  Thesaurus { counts, options, profiles: built }
+}
+
+// Whether the token was seen often enough to be asked about.
+pub fn Thesaurus.has_evidence(self, token: Str) -> Bool {
+  @counts.occurrences(token) >= @options.min_occurrences
+}
+
+// The token's whole profile, with the strongest association first.
+pub fn Thesaurus.associations(self, token: Str) -> List<Association> fails LacksEvidence {
+  claim fails == not @has_evidence(token)
+  claim if succeeds {
+    every each in result { @observed(token, each.context, each.evidence) }
+  }
+
+  id = @evidenced_id(token)
+  var found = @profiles[id].contexts.map((key, evidence) => Association {
+    context: @counts.context(key),
+    evidence,
+  })
+
+  found.sort_by(each => -each.evidence.strength)
+  found
+}
+
+fn Thesaurus.evidenced_id(self, token: Str) -> TokenId {
+  claim fails == not @has_evidence(token)
+  claim if succeeds { @counts.id_of(token) == result }
+
+  if @has_evidence(token) and @counts.id_of(token) is some(id) { return id }
+  fail LacksEvidence {
+    token,
+    occurrences: @counts.occurrences(token),
+    needed: @options.min_occurrences,
+  }
+}
+
+// The token was counted in this context, exactly as often as the evidence says.
+pub spec fn Thesaurus.observed(self, token: Str, context: Context, evidence: Evidence) -> Bool {
+  evidence.times >= 1 and @counts.times_in(token, context) == evidence.times
+}

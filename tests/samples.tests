@@ -1,5 +1,5 @@
 // Ways to make sequences and counts for the tests.
-import thesaurus { Context, Counts, Side }
+import thesaurus { Context, Counts, Options, Side, Thesaurus }
 
 // With only five, generated sequences often share their tokens.
 pub type Letter = a | b | c | d | e
@@ -39,3 +39,37 @@ pub fn letter_contexts(window: Int) -> List<Context> {
 
   contexts
 }
+
+pub type SmallThreshold = Int where 1 <= it <= 3
+
+// All that a generated thesaurus is made from.
+pub data Corpus {
+  letters: List<List<Letter>>,
+  window: SmallWindow,
+  min_occurrences: SmallThreshold,
+  min_times_in_context: SmallThreshold,
+}
+
+pub fn Corpus.sequences(self) -> Sequences { spelled(@letters) }
+
+pub fn Corpus.thesaurus(self) -> Thesaurus {
+  options = Options {
+    min_occurrences: @min_occurrences,
+    min_times_in_context: @min_times_in_context,
+  }
+
+  Thesaurus(counted(@sequences(), @window), options)
+}
+
+// Counts each of the common lines five times, which is just enough evidence, and the rare ones
+// once.
+pub fn thesaurus_of(common: [Str], rare: [Str] = [], window: Int = 2) -> Thesaurus {
+  var counts = counted(split(rare), window)
+  for _ in 0..5 {
+    for sequence in split(common) { counts.add(sequence) }
+  }
+
+  Thesaurus(counts)
+}
+
+pub fn is_close(a: F64, b: F64) -> Bool { (a - b).abs() <= 1e-11 }

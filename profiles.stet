@@ -1,0 +1,137 @@
+// Turns counts into sparse profiles, which keep only what occurs more often than chance.
+import ./counting { ContextKey, Counts, Distance, Side, TokenId }
+
+pub type Threshold = Int where it >= 1
+
+pub data Options {
+  // A token with fewer occurrences than this lacks evidence.
+  min_occurrences: Threshold = 5,
+  // A context that a token had fewer times than this is taken for a coincidence.
+  min_times_in_context: Threshold = 2,
+}
+
+// What ties a token to one context.
+pub data Evidence {
+  // How often the token was observed there.
+  times: Int,
+  // The base-2 logarithm of how many times more often than chance that is. It's above 0.
+  strength: F64,
+}
+
+// The contexts are in the order of their side, distance and spelling. Ids depend on the order of
+// counting, so a sum of floats in their order would round differently from one batching to another.
+internal data Profile { contexts: Map<ContextKey, Evidence>, squared_length: F64 }
+
+// Where a token may have a neighbor.
+data Slot { side: Side, token: TokenId, distance: Distance }
+
+data Entry { key: ContextKey, evidence: Evidence }
+
+// Returns each token's profile, by its id. That of a token that lacks evidence is empty.
+internal fn build(counts: Counts, options: Options) -> List<Profile> {
+  claim result.size == counts.vocabulary.size
+  claim every id, profile in result { profile.was_observed(TokenId(id), counts) }
+
+  var built = List<Profile>()
+  for at, entries in entries_above_chance(counts, options) {
+    invariant built.size == at
+      and every id, profile in built { profile.was_observed(TokenId(id), counts) }
+
+    built.push(Profile(entries, counts))
+  }
+
+  built
+}
+
+fn entries_above_chance(counts: Counts, options: Options) -> List<List<Entry>> {
+  claim result.size == counts.vocabulary.size and were_observed(result, counts)
+
+  slots = filled_slots(counts)
+  total = counts.total_occurrences()
+  var kept = List.filled(counts.vocabulary.size, List<Entry>())
+  for pair, times in counts.pairs {
+    invariant kept.size == counts.vocabulary.size and were_observed(kept, counts)
+
+    if times < options.min_times_in_context { continue }
+    for side in Side.all {
+      invariant kept.size == counts.vocabulary.size and were_observed(kept, counts)
+
+      (token, key) = pair.facing(side)
+      if counts.vocabulary.value_at(token) < options.min_occurrences { continue }
+
+      // An occurrence can't be its own neighbor, so it's left out of what chance draws from.
+      chance = Chance {
+        draws: slots[Slot { side, token, distance: key.distance }],
+        matching: counts.vocabulary.value_at(key.neighbor) - Int(key.neighbor == token),
+        population: total - 1,
+      }
+
+      if chance.strength(times) is some(strength) {
+        kept[token].push(Entry { key, evidence: Evidence { times, strength } })
+      }
+    }
+  }
+
+  kept
+}
+
+// How often each slot held any neighbor. Near the ends of a sequence, some of them hold none.
+fn filled_slots(counts: Counts) -> Map<Slot, Int> {
+  var slots = Map<Slot, Int>()
+  for pair, times in counts.pairs {
+    for side in Side.all {
+      (token, _) = pair.facing(side)
+      slots.get_or_insert(Slot { side, token, distance: pair.distance }, 0) += times
+    }
+  }
+
+  slots
+}
+
+// Random draws from a population, of which draws * matching / population are expected to match.
+data Chance { draws: Int, matching: Int, population: Int }
+
+// The pointwise mutual information of seeing that many matches, if it's more than are expected.
+fn Chance.strength(self, times: Int) -> F64? {
+  claim (result is not none) == (times * @population > @draws * @matching)
+
+  // Whole numbers decide, so that rounding can neither keep a tie nor give a strength of 0.
+  observed = i128(times) * @population
+  expected = i128(@draws) * @matching
+  if observed <= expected { return none }
+  (F64(observed - expected) / F64(expected)).log1p() / 2.0.ln()
+}
+
+fn Profile.new(entries: [Entry], counts: Counts) -> Profile {
+  claim every key, evidence in result.contexts {
+    any entry in entries { entry.key == key and entry.evidence.times == evidence.times }
+  }
+
+  var contexts = Map<ContextKey, Evidence>(), squared_length = 0.0
+  in_order = entries.sorted_by(
+    entry => (Int(entry.key.side), entry.key.distance, counts.token(entry.key.neighbor))
+  )
+  for entry in in_order {
+    contexts[entry.key] = entry.evidence
+    squared_length += entry.evidence.strength * entry.evidence.strength
+  }
+
+  Profile { contexts, squared_length }
+}
+
+// The rest of this file is only for the claims.
+
+spec fn is_counted(token: TokenId, key: ContextKey, times: Int, counts: Counts) -> Bool {
+  times >= 1 and counts.pairs.get(key.paired_with(token)) == times
+}
+
+internal spec fn Profile.was_observed(self, token: TokenId, counts: Counts) -> Bool {
+  every key, evidence in @contexts { is_counted(token, key, evidence.times, counts) }
+}
+
+spec fn were_observed(kept: [List<Entry>], counts: Counts) -> Bool {
+  every token: TokenId {
+    token >= kept.size
+      or every entry in kept[token] { is_counted(token, entry.key, entry.evidence.times, counts) }
+  }
+}

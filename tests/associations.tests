@@ -1,0 +1,60 @@
+import thesaurus { Counts, LacksEvidence, Options, Thesaurus }
+import ./model
+import ./samples { Corpus, Letter, after, before, counted, is_close, split, thesaurus_of }
+
+test "the most distinctive context comes first" {
+  [pot, the] =
+    thesaurus_of(["the tea pot", "the old mill"]).associations("tea") else panic("expected two")
+
+  // Of the 29 other occurrences, 5 are pot and 10 are the.
+  expect pot.context == after("pot") and pot.evidence.times == 5
+  expect is_close(pot.evidence.strength, (29.0 / 5.0).log2())
+  expect the.context == before("the") and is_close(the.evidence.strength, 2.9.log2())
+  expect "{the.context}" == "the (1 before)"
+}
+
+test "a neighbor that's no more common than chance is dropped, however often it's seen" {
+  expect thesaurus_of(["tick tick tick tick"]).associations("tick").is_empty()
+
+  book = thesaurus_of(["open tick", "open read", "tick tick tick tick tick tick"])
+  expect book.associations("open").map(each => each.context) == [after("read")]
+}
+
+test "a context that was seen once is dropped by default" {
+  book = thesaurus_of(["tea"], ["tea cup", "tea pot", "tea pot"])
+  expect book.associations("tea").map(each => each.context) == [after("pot")]
+}
+
+test "a token lacks evidence until its fifth occurrence" {
+  book = thesaurus_of(["tea"], ["chai chai", "chai chai"])
+  expect book.has_evidence("tea") and not book.has_evidence("chai")
+  expect book.associations("chai") fails LacksEvidence { token: "chai", occurrences: 4, needed: 5 }
+  expect book.associations("mate") fails LacksEvidence { token: "mate", occurrences: 0, needed: 5 }
+  lack = LacksEvidence { token: "chai", occurrences: 1, needed: 5 }
+  expect "{lack}" == `"chai" lacks evidence: it has 1 occurrence, and needs 5`
+}
+
+test "a thesaurus can be made of nothing, or of one token" {
+  expect not Thesaurus(Counts(1)).has_evidence("")
+  book =
+    Thesaurus(counted(split(["a"]), 1), Options { min_occurrences: 1, min_times_in_context: 1 })
+  expect book.associations("a").is_empty()
+}
+
+test "associations match the model" (corpus: Corpus, letter: Letter) {
+  book = corpus.thesaurus()
+  if not model.has_evidence(corpus, letter.name) {
+    expect book.associations(letter.name) fails LacksEvidence { .. }
+    return
+  }
+
+  found = book.associations(letter.name)
+  expected = model.profile(corpus, letter.name)
+  expect found.size == expected.size
+    and Set.of(found.map(each => each.context)) == Set.of(expected.keys())
+  expect found.map(each => -each.evidence.strength).is_sorted()
+  for each in found {
+    expect each.evidence.times == model.times_in(corpus.sequences(), letter.name, each.context)
+    expect each.evidence.strength > 0.0 and is_close(each.evidence.strength, expected[each.context])
+  }
+}
