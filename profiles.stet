@@ -30,12 +30,12 @@ data Entry { key: ContextKey, evidence: Evidence }
 // Returns each token's profile, by its id. That of a token that lacks evidence is empty.
 internal fn build(counts: Counts, options: Options) -> List<Profile> {
   claim result.size == counts.vocabulary.size
-  claim every id, profile in result { profile.was_observed(TokenId(id), counts) }
+  claim every id, profile in result { profile.was_observed(TokenId(id), counts, options) }
 
   var built = List<Profile>()
   for at, entries in entries_above_chance(counts, options) {
     invariant built.size == at
-      and every id, profile in built { profile.was_observed(TokenId(id), counts) }
+      and every id, profile in built { profile.was_observed(TokenId(id), counts, options) }
 
     built.push(Profile(entries, counts))
   }
@@ -44,17 +44,17 @@ internal fn build(counts: Counts, options: Options) -> List<Profile> {
 }
 
 fn entries_above_chance(counts: Counts, options: Options) -> List<List<Entry>> {
-  claim result.size == counts.vocabulary.size and were_observed(result, counts)
+  claim result.size == counts.vocabulary.size and were_observed(result, counts, options)
 
   slots = filled_slots(counts)
   total = counts.total_occurrences()
   var kept = List.filled(counts.vocabulary.size, List<Entry>())
   for pair, times in counts.pairs {
-    invariant kept.size == counts.vocabulary.size and were_observed(kept, counts)
+    invariant kept.size == counts.vocabulary.size and were_observed(kept, counts, options)
 
     if times < options.min_times_in_context { continue }
     for side in Side.all {
-      invariant kept.size == counts.vocabulary.size and were_observed(kept, counts)
+      invariant kept.size == counts.vocabulary.size and were_observed(kept, counts, options)
 
       (token, key) = pair.facing(side)
       if counts.vocabulary.value_at(token) < options.min_occurrences { continue }
@@ -119,19 +119,50 @@ fn Profile.new(entries: [Entry], counts: Counts) -> Profile {
   Profile { contexts, squared_length }
 }
 
+// Scales a sum of products of the two profiles' strengths. The whole sum gives their cosine.
+internal fn Profile.normalize(self, other: Profile, product: F64) -> F64 {
+  // Rounding could take the cosine of two proportional profiles just past 1.
+  min(product / (@squared_length * other.squared_length).sqrt(), 1.0)
+}
+
+// The cosine of the two profiles, or 0 if they share nothing.
+internal fn Profile.similarity(self, other: Profile) -> F64 {
+  var product = 0.0
+  for key, evidence in @contexts {
+    if other.contexts.get(key) is some(theirs) { product += evidence.strength * theirs.strength }
+  }
+
+  if product == 0.0 { 0.0 } else { @normalize(other, product) }
+}
+
 // The rest of this file is only for the claims.
 
-spec fn is_counted(token: TokenId, key: ContextKey, times: Int, counts: Counts) -> Bool {
-  times >= 1 and counts.pairs.get(key.paired_with(token)) == times
+// The token has enough evidence, and was counted in the context that many times.
+spec fn is_counted(
+  token: TokenId,
+  key: ContextKey,
+  times: Int,
+  counts: Counts,
+  options: Options,
+) -> Bool {
+  times >= 1
+    and counts.pairs.get(key.paired_with(token)) == times
+    and counts.vocabulary.value_at(token) >= options.min_occurrences
 }
 
-internal spec fn Profile.was_observed(self, token: TokenId, counts: Counts) -> Bool {
-  every key, evidence in @contexts { is_counted(token, key, evidence.times, counts) }
+internal spec fn Profile.was_observed(
+  self,
+  token: TokenId,
+  counts: Counts,
+  options: Options,
+) -> Bool {
+  every key, evidence in @contexts { is_counted(token, key, evidence.times, counts, options) }
 }
 
-spec fn were_observed(kept: [List<Entry>], counts: Counts) -> Bool {
+spec fn were_observed(kept: [List<Entry>], counts: Counts, options: Options) -> Bool {
   every token: TokenId {
-    token >= kept.size
-      or every entry in kept[token] { is_counted(token, entry.key, entry.evidence.times, counts) }
+    token >= kept.size or every entry in kept[token] {
+      is_counted(token, entry.key, entry.evidence.times, counts, options)
+    }
   }
 }

@@ -4,7 +4,9 @@
 
 pub module
 
-import ./counting { TokenId }
+part substitutes
+
+import ./counting { ContextKey, TokenId }
 import ./profiles { Profile }
 
 pub type Counts = counting.Counts
@@ -16,15 +18,21 @@ pub type Evidence = profiles.Evidence
 pub type Options = profiles.Options
 pub type Threshold = profiles.Threshold
 
+// The most items that a list in an answer may have. Pass Int.max_value() to get them all.
+pub type Limit = Int where it >= 0
+
 // It never changes. To take in more sequences, add them to a copy of its counts, and make another.
 pub type Thesaurus {
   pub readonly counts: Counts,
   pub readonly options: Options,
   // Each token's profile, by its id.
   profiles: List<Profile>,
+  // The tokens that have each context in their profile, so that a search can pass over the rest.
+  holders: Map<ContextKey, List<Holder>>,
 }
   claim @profiles.size == @counts.vocabulary.size
-  claim every id, profile in @profiles { profile.was_observed(TokenId(id), @counts) }
+  claim every id, profile in @profiles { profile.was_observed(TokenId(id), @counts, @options) }
+  claim are_holders(@holders, @profiles)
 
 // The token was seen too rarely, or never, so nothing is said about it.
 pub data LacksEvidence { token: Text, occurrences: Int, needed: Int }
@@ -42,7 +50,7 @@ pub fn Thesaurus.new(take counts: Counts, options: Options = Options {}) -> Thes
   claim identical(result.counts, old counts) and result.options == options
 
   built = profiles.build(counts, options)
-  Thesaurus { counts, options, profiles: built }
+  Thesaurus { counts, options, holders: index_holders(built), profiles: built }
 }
 
 // Whether the token was seen often enough to be asked about.

@@ -45,3 +45,21 @@ pub fn profile(corpus: Corpus, token: Str) -> Map<Context, F64> {
 
   strengths
 }
+
+// The token's profile, scaled to a length of 1.
+pub fn direction(corpus: Corpus, token: Str) -> Map<Context, F64> {
+  strengths = profile(corpus, token)
+  length = add_up(strengths.map((_, strength) => strength * strength)).sqrt()
+  Map.of_pairs(strengths.map((context, strength) => (context, strength / length)))
+}
+
+pub fn similarity(corpus: Corpus, first: Str, second: Str) -> F64 {
+  other = direction(corpus, second)
+  add_up(direction(corpus, first).map((context, weight) => weight * (other.get(context) else 0.0)))
+}
+
+pub fn add_up(terms: [F64]) -> F64 {
+  var total = 0.0
+  for term in terms { total += term }
+  total
+}

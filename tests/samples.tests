@@ -73,3 +73,15 @@ pub fn thesaurus_of(common: [Str], rare: [Str] = [], window: Int = 2) -> Thesaur
 }
 
 pub fn is_close(a: F64, b: F64) -> Bool { (a - b).abs() <= 1e-11 }
+
+pub const everything = Int.max_value()
+
+pub const cafe: List<Text> = [
+  "sip hot tea slowly",
+  "sip hot coffee slowly",
+  "sip iced juice slowly",
+  "brew tea daily",
+  "brew coffee daily",
+  "green tea",
+  "sweep the floor daily",
+]

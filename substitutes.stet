@@ -1,0 +1,124 @@
+// Substitutes are tokens that keep the same company, whether or not they're ever seen together.
+part of thesaurus
+
+// A context that each of two tokens has more often than chance.
+pub data SharedContext {
+  context: Context,
+  // For the token that was asked about, and for the one that it's compared with.
+  first: Evidence,
+  second: Evidence,
+  // How much of their similarity comes from this context.
+  contribution: F64,
+}
+
+// How well a token would stand in for the one that was asked about.
+pub data Substitute {
+  token: Text,
+  // From 0, if their profiles share nothing, to 1, if they're in the same proportions.
+  similarity: F64,
+  // The contexts that contribute most, with the greatest first.
+  contexts: List<SharedContext>,
+  // How many contexts they share, including any that were cut from that list.
+  shared_count: Int,
+}
+
+data Holder { id: TokenId, strength: F64 }
+
+// The tokens whose profiles are most like this one's, with the most similar first.
+pub fn Thesaurus.substitutes(
+  self,
+  token: Str,
+  limit: Limit = 10,
+  max_contexts: Limit = 5,
+) -> List<Substitute> fails LacksEvidence {
+  claim fails == not @has_evidence(token)
+  claim if succeeds {
+    every each in result {
+      each.token != token and @has_evidence(each.token) and @cites_truly(token, each)
+    }
+  }
+
+  id = @evidenced_id(token)
+  @most_similar(id).first_items(limit).map(other => @substitute(id, other, max_contexts))
+}
+
+// Judges the second token as a substitute for the first. The similarity is the same either way.
+pub fn Thesaurus.compare(self, first: Str, second: Str, max_contexts: Limit = 5) -> Substitute
+    fails LacksEvidence {
+  claim fails == not (@has_evidence(first) and @has_evidence(second))
+  claim if succeeds { result.token == second and @cites_truly(first, result) }
+
+  @substitute(@evidenced_id(first), @evidenced_id(second), max_contexts)
+}
+
+// Ranks all the other tokens that share a context with this one.
+fn Thesaurus.most_similar(self, id: TokenId) -> List<TokenId> {
+  claim every other in result {
+    other != id and other < @profiles.size and @has_evidence(@counts.token(other))
+  }
+
+  profile = @profiles[id]
+  var products = List.filled(@profiles.size, 0.0), others = List<TokenId>()
+  for key, evidence in profile.contexts {
+    for holder in @holders[key] {
+      if holder.id == id { continue }
+      if products[holder.id] == 0.0 { others.push(holder.id) }
+      products[holder.id] += evidence.strength * holder.strength
+    }
+  }
+
+  others.sort_by(
+    other => (-profile.normalize(@profiles[other], products[other]), @counts.token(other))
+  )
+  others
+}
+
+fn Thesaurus.substitute(self, id: TokenId, other_id: TokenId, max_contexts: Limit) -> Substitute {
+  claim result.token == @counts.token(other_id) and @cites_truly(@counts.token(id), result)
+
+  profile = @profiles[id]
+  other = @profiles[other_id]
+  var contexts = List<SharedContext>()
+  for key, first in profile.contexts {
+    second = other.contexts.get(key) else continue
+    contribution = profile.normalize(other, first.strength * second.strength)
+    contexts.push(SharedContext { context: @counts.context(key), first, second, contribution })
+  }
+
+  shared_count = contexts.size
+  contexts.sort_by(each => -each.contribution)
+  contexts.truncate(max_contexts)
+  Substitute {
+    token: @counts.token(other_id),
+    similarity: profile.similarity(other),
+    contexts,
+    shared_count,
+  }
+}
+
+fn index_holders(all: [Profile]) -> Map<ContextKey, List<Holder>> {
+  claim are_holders(result, all)
+
+  var holders = Map<ContextKey, List<Holder>>()
+  for id, profile in all {
+    for key, evidence in profile.contexts {
+      holders.get_or_insert(key, []).push(Holder { id: TokenId(id), strength: evidence.strength })
+    }
+  }
+
+  holders
+}
+
+spec fn are_holders(holders: Map<ContextKey, List<Holder>>, all: [Profile]) -> Bool {
+  every key, list in holders {
+    every holder in list { holder.id < all.size and all[holder.id].contexts.has(key) }
+  }
+}
+
+// Every context that's cited was observed with both tokens.
+pub spec fn Thesaurus.cites_truly(self, token: Str, substitute: Substitute) -> Bool {
+  every cited in substitute.contexts {
+    @observed(token, cited.context, cited.first)
+      and @observed(substitute.token, cited.context, cited.second)
+  }
+}

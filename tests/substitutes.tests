@@ -1,0 +1,79 @@
+import thesaurus { LacksEvidence }
+import ./model
+import ./samples { Corpus, Letter, after, before, cafe, everything, is_close, thesaurus_of }
+
+test "tokens that keep the same company are substitutes, and that company isn't" {
+  found = thesaurus_of(cafe).substitutes("tea")
+  expect found.map(each => each.token) == ["coffee", "juice", "floor"]
+  expect found[1].contexts.map(cited => cited.context) == [before("sip", 2), after("slowly")]
+}
+
+test "a neighbor on the other side, or at another distance, isn't shared" {
+  book = thesaurus_of(["left hub", "hub right", "far gap hub"])
+  comparison = book.compare("left", each("right", "far"))
+  expect comparison.similarity == 0.0 and comparison.contexts.is_empty()
+  expect book.compare("left", "gap").shared_count == 1
+}
+
+test "ties are in the order of the tokens' bytes" {
+  found = thesaurus_of(["red car", "teal car", "blue car"]).substitutes("red")
+  expect found.map(each => (each.token, each.similarity)) == [("blue", 1.0), ("teal", 1.0)]
+}
+
+test "limits cut the lists, and leave the scores alone" {
+  book = thesaurus_of(cafe)
+  whole = book.compare("tea", "coffee", everything)
+  [best] = book.substitutes("tea", limit: 1, max_contexts: 2) else panic("expected one")
+  expect best.contexts == whole.contexts[..2] and best.shared_count == 5
+  expect best.similarity == whole.similarity
+  expect book.substitutes("tea", limit: 0).is_empty()
+}
+
+test "a rare token is neither offered nor compared, however well it matches" {
+  book = thesaurus_of(["brew tea daily"], ["brew chai daily", "brew chai daily"])
+  lack = LacksEvidence { token: "chai", occurrences: 2, needed: 5 }
+  expect book.substitutes("tea").is_empty()
+  expect book.substitutes("chai") fails lack
+  expect book.compare("tea", "chai") fails lack
+  expect book.compare("chai", "tea") fails lack
+}
+
+test "a token that's always alone is like nothing" {
+  book = thesaurus_of(["ping", "brew tea"])
+  expect book.substitutes("ping").is_empty()
+  expect book.compare("ping", each("ping", "tea")).similarity == 0.0
+}
+
+test "a comparison matches the model" (corpus: Corpus, a: Letter, b: Letter) {
+  book = corpus.thesaurus()
+  if not (model.has_evidence(corpus, a.name) and model.has_evidence(corpus, b.name)) {
+    expect book.compare(a.name, b.name) fails LacksEvidence { .. }
+    return
+  }
+
+  found = book.compare(a.name, b.name, everything)
+  expect is_close(found.similarity, model.similarity(corpus, a.name, b.name))
+  expect 0.0 <= found.similarity <= 1.0
+  expect found.similarity == book.compare(b.name, a.name).similarity
+
+  first = model.direction(corpus, a.name)
+  second = model.direction(corpus, b.name)
+  expect found.contexts.size == found.shared_count
+  expect found.shared_count == first.count((context, _) => second.has(context))
+  expect found.contexts.map(cited => -cited.contribution).is_sorted()
+  for cited in found.contexts {
+    expect cited.first.times == model.times_in(corpus.sequences(), a.name, cited.context)
+    expect cited.second.times == model.times_in(corpus.sequences(), b.name, cited.context)
+    expect is_close(cited.contribution, first[cited.context] * second[cited.context])
+  }
+}
+
+test "a search finds what comparing with every token would" (corpus: Corpus) {
+  book = corpus.thesaurus()
+  tokens = Letter.all.map(letter => letter.name).filter(token => model.has_evidence(corpus, token))
+  for token in tokens {
+    compared = tokens.filter(other => other != token).map(other => book.compare(token, other))
+    justified = compared.filter(each => not each.contexts.is_empty())
+    expect book.substitutes(token, everything) == justified.sorted_by(each => -each.similarity)
+  }
+}
