@@ -119,6 +119,10 @@ fn Profile.new(entries: [Entry], counts: Counts) -> Profile {
   Profile { contexts, squared_length }
 }
 
+internal fn Profile.has_neighbor(self, token: TokenId) -> Bool {
+  @contexts.any((key, _) => key.neighbor == token)
+}
+
 // Scales a sum of products of the two profiles' strengths. The whole sum gives their cosine.
 internal fn Profile.normalize(self, other: Profile, product: F64) -> F64 {
   // Rounding could take the cosine of two proportional profiles just past 1.

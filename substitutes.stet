@@ -20,6 +20,8 @@ pub data Substitute {
   contexts: List<SharedContext>,
   // How many contexts they share, including any that were cut from that list.
   shared_count: Int,
+  // Whether it's among the asked token's companions too, as pepper may be for salt.
+  is_also_companion: Bool,
 }
 
 data Holder { id: TokenId, strength: F64 }
@@ -34,7 +36,9 @@ pub fn Thesaurus.substitutes(
   claim fails == not @has_evidence(token)
   claim if succeeds {
     every each in result {
-      each.token != token and @has_evidence(each.token) and @cites_truly(token, each)
+      each.token != token
+        and @has_evidence(each.token)
+        and @both_seen_in(token, each.token, each.contexts)
     }
   }
 
@@ -46,7 +50,9 @@ pub fn Thesaurus.substitutes(
 pub fn Thesaurus.compare(self, first: Str, second: Str, max_contexts: Limit = 5) -> Substitute
     fails LacksEvidence {
   claim fails == not (@has_evidence(first) and @has_evidence(second))
-  claim if succeeds { result.token == second and @cites_truly(first, result) }
+  claim if succeeds {
+    result.token == second and @both_seen_in(first, second, result.contexts)
+  }
 
   @substitute(@evidenced_id(first), @evidenced_id(second), max_contexts)
 }
@@ -74,12 +80,15 @@ fn Thesaurus.most_similar(self, id: TokenId) -> List<TokenId> {
 }
 
 fn Thesaurus.substitute(self, id: TokenId, other_id: TokenId, max_contexts: Limit) -> Substitute {
-  claim result.token == @counts.token(other_id) and @cites_truly(@counts.token(id), result)
+  claim result.token == @counts.token(other_id)
+    and @both_seen_in(@counts.token(id), result.token, result.contexts)
 
   profile = @profiles[id]
   other = @profiles[other_id]
   var contexts = List<SharedContext>()
   for key, first in profile.contexts {
+    invariant @both_seen_in(@counts.token(id), @counts.token(other_id), contexts)
+
     second = other.contexts.get(key) else continue
     contribution = profile.normalize(other, first.strength * second.strength)
     contexts.push(SharedContext { context: @counts.context(key), first, second, contribution })
@@ -93,6 +102,7 @@ fn Thesaurus.substitute(self, id: TokenId, other_id: TokenId, max_contexts: Limi
     similarity: profile.similarity(other),
     contexts,
     shared_count,
+    is_also_companion: other_id != id and profile.has_neighbor(other_id),
   }
 }
 
@@ -116,9 +126,13 @@ spec fn are_holders(holders: Map<ContextKey, List<Holder>>, all: [Profile]) -> B
 }
 
 // Every context that's cited was observed with both tokens.
-pub spec fn Thesaurus.cites_truly(self, token: Str, substitute: Substitute) -> Bool {
-  every cited in substitute.contexts {
-    @observed(token, cited.context, cited.first)
-      and @observed(substitute.token, cited.context, cited.second)
+pub spec fn Thesaurus.both_seen_in(
+  self,
+  first: Str,
+  second: Str,
+  contexts: [SharedContext],
+) -> Bool {
+  every cited in contexts {
+    @observed(first, cited.context, cited.first) and @observed(second, cited.context, cited.second)
   }
 }

@@ -4,7 +4,7 @@
 
 pub module
 
-part substitutes
+part substitutes, companions
 
 import ./counting { ContextKey, TokenId }
 import ./profiles { Profile }

@@ -58,6 +58,15 @@ pub fn similarity(corpus: Corpus, first: Str, second: Str) -> F64 {
   add_up(direction(corpus, first).map((context, weight) => weight * (other.get(context) else 0.0)))
 }
 
+pub fn companion_score(corpus: Corpus, token: Str, companion: Str) -> F64 {
+  meetings = profile(corpus, token).filter((context, _) => context.neighbor == companion)
+  add_up(meetings.map((context, strength) => {
+    observed = F64(times_in(corpus.sequences(), token, context))
+    expected = observed / strength.exp2()
+    2.0 * (observed * (observed / expected).ln() - (observed - expected))
+  }))
+}
+
 pub fn add_up(terms: [F64]) -> F64 {
   var total = 0.0
   for term in terms { total += term }

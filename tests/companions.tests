@@ -1,0 +1,65 @@
+import thesaurus { LacksEvidence }
+import ./model
+import ./samples { Corpus, Letter, after, cafe, everything, is_close, thesaurus_of }
+
+test "a token's neighbors are its companions, and its substitutes aren't" {
+  book = thesaurus_of(cafe)
+  found = book.companions("tea").map(each => each.token)
+
+  // The first two tie, as do the last four, and ties are in the order of their bytes.
+  expect found == ["green", "sip", "brew", "daily", "hot", "slowly"]
+  expect book.substitutes("tea").all(each => not each.is_also_companion)
+}
+
+test "a substitute that's a companion too is marked" {
+  book = thesaurus_of(["add salt now", "add pepper now", "add sugar now", "salt and pepper"])
+  found = book.substitutes("salt").map(each => (each.token, each.is_also_companion))
+  expect found == [("sugar", false), ("pepper", true)]
+}
+
+test "a companion cites each place where it stands, and limits leave its score alone" {
+  book = thesaurus_of(["lock unlock", "lock read unlock", "lock write unlock", "idle idle idle"])
+  unlock = book.companions("lock")[0]
+  expect unlock.contexts.map(cited => (cited.context, cited.evidence.times))
+    == [(after("unlock", 2), 10), (after("unlock"), 5)]
+
+  [cut] = book.companions("lock", limit: 1, max_contexts: 1) else panic("expected one")
+  expect cut.contexts == unlock.contexts[..1] and cut.score == unlock.score
+}
+
+test "a rare token has no companions, and isn't offered as one" {
+  book = thesaurus_of(["tea", "coffee"], ["masala tea", "masala tea"])
+  expect book.companions("tea").is_empty()
+  expect book.companions("masala") fails LacksEvidence {
+    token: "masala",
+    occurrences: 2,
+    needed: 5,
+  }
+}
+
+test "a token that repeats isn't its own companion" {
+  book = thesaurus_of(["retry retry retry", "all is well"])
+  expect not book.associations("retry").is_empty() and book.companions("retry").is_empty()
+}
+
+test "companions match the model" (corpus: Corpus) {
+  book = corpus.thesaurus()
+  tokens = Letter.all.map(letter => letter.name).filter(token => model.has_evidence(corpus, token))
+  for token in tokens {
+    found = book.companions(token, everything, everything)
+    expect found.map(each => -each.score).is_sorted()
+    expect found.all(each => tokens.has(each.token))
+    profile = model.profile(corpus, token)
+    for other in tokens {
+      is_companion = other != token and profile.any((context, _) => context.neighbor == other)
+      expect found.count(each => each.token == other) == Int(is_companion)
+      expect book.compare(token, other).is_also_companion == is_companion
+    }
+
+    for each in found {
+      expect is_close(each.score, model.companion_score(corpus, token, each.token))
+      meetings = profile.keys().filter(context => context.neighbor == each.token)
+      expect Set.of(each.contexts.map(cited => cited.context)) == Set.of(meetings)
+    }
+  }
+}
