@@ -123,6 +123,11 @@ internal fn Profile.has_neighbor(self, token: TokenId) -> Bool {
   @contexts.any((key, _) => key.neighbor == token)
 }
 
+// The strength of one of its contexts, once the profile is scaled to a length of 1.
+internal fn Profile.weight(self, evidence: Evidence) -> F64 {
+  evidence.strength / @squared_length.sqrt()
+}
+
 // Scales a sum of products of the two profiles' strengths. The whole sum gives their cosine.
 internal fn Profile.normalize(self, other: Profile, product: F64) -> F64 {
   // Rounding could take the cosine of two proportional profiles just past 1.

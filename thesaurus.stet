@@ -4,7 +4,7 @@
 
 pub module
 
-part substitutes, companions
+part substitutes, companions, odd_one_out
 
 import ./counting { ContextKey, TokenId }
 import ./profiles { Profile }

@@ -67,6 +67,23 @@ pub fn companion_score(corpus: Corpus, token: Str, companion: Str) -> F64 {
   }))
 }
 
+// What each context adds to the mean similarity of one of `firsts` and a different one of
+// `seconds`.
+pub fn mean_shares(corpus: Corpus, firsts: [Str], seconds: [Str]) -> Map<Context, F64> {
+  var shares = Map.of(letter_contexts(corpus.window), context => (context, 0.0)), pairs = 0.0
+  directions = Map.of(seconds, token => ("{token}", direction(corpus, token)))
+  for first in firsts {
+    weights = direction(corpus, first)
+    for second, other in directions {
+      if second == first { continue }
+      pairs += 1.0
+      for context, weight in weights { shares[context] += weight * (other.get(context) else 0.0) }
+    }
+  }
+
+  Map.of_pairs(shares.map((context, share) => (context, share / pairs)))
+}
+
 pub fn add_up(terms: [F64]) -> F64 {
   var total = 0.0
   for term in terms { total += term }

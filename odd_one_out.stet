@@ -1,0 +1,175 @@
+// The odd one out in a list is the token that's least like the rest, on average.
+part of thesaurus
+
+// Of two tokens, each is just as unlike the other.
+const min_list_size = 3
+
+// Mean similarities that are this close may differ only by rounding, so they count as a tie.
+const tie_margin = 1e-9
+
+// A tie has all the tokens that are equally the least like the rest, in the order of their bytes.
+pub type Verdict = odd(Outlier) | tie(List<Text>)
+
+pub data Outlier {
+  token: Text,
+  // Its mean similarity to the others, and theirs to each other. A small gap is a close call.
+  similarity: F64,
+  others_similarity: F64,
+  // The contexts that do most to open that gap, with the greatest first.
+  contexts: List<Contrast>,
+}
+
+// A context that ties the others to each other more than it ties the odd one to them.
+pub data Contrast {
+  context: Context,
+  // Those of the others that have it more often than chance. There are at least two.
+  shared_by: List<Text>,
+  // How often the odd one was observed there, which is usually never.
+  outlier_times: Int,
+  // How much it adds to the gap.
+  contribution: F64,
+}
+
+// Repeats of a token count as one.
+pub data TooFewTokens { count: Int }
+
+pub TooFewTokens is Shown {
+  fn text(self) -> Text {
+    "an odd one out needs {min_list_size} different tokens, and the list has {@count}"
+  }
+}
+
+// What a group of tokens has of one context, with each profile scaled to a length of 1. These sums
+// give the group's mean similarities without comparing every token with every other.
+data Pool { members: List<TokenId> = [], weight: F64 = 0.0, pair_products: F64 = 0.0 }
+
+// Neither the list's order nor its repeats affect the verdict.
+pub fn Thesaurus.odd_one_out(self, tokens: [Str], max_contexts: Limit = 5) -> Verdict
+    fails LacksEvidence | TooFewTokens {
+  claim (fails LacksEvidence) == any token in tokens { not @has_evidence(token) }
+  claim if succeeds and result is :odd(outlier) {
+    tokens.has(outlier.token) and @sets_apart(outlier.token, outlier.contexts)
+  }
+
+  claim if succeeds and result is :tie(tied) {
+    every token in tied { tokens.has(token) }
+  }
+
+  ids = @distinct_ids(tokens)
+  if ids.size < min_list_size { fail TooFewTokens { count: ids.size } }
+
+  least_alike = @least_alike(ids)
+  [odd] = least_alike else return :tie(@spellings(least_alike))
+  :odd(@outlier(odd, ids.filter(id => id != odd), max_contexts))
+}
+
+// They're in the order of their spelling, so that sums over them always round the same way.
+fn Thesaurus.distinct_ids(self, tokens: [Str]) -> List<TokenId> {
+  claim fails == any token in tokens { not @has_evidence(token) }
+  claim if succeeds {
+    every id in result { id < @profiles.size and tokens.has(@counts.token(id)) }
+  }
+
+  var ids = Set<TokenId>()
+  for token in tokens {
+    invariant every id in ids { id < @profiles.size and tokens.has(@counts.token(id)) }
+
+    ids.add(@evidenced_id(token))
+  }
+
+  ids.keys().sorted_by(id => @counts.token(id))
+}
+
+// The tokens with the lowest mean similarity to the rest.
+fn Thesaurus.least_alike(self, ids: [TokenId]) -> List<TokenId> {
+  claim every id in result { ids.has(id) }
+
+  pools = @pools(ids)
+  means = Map.of(ids, id => {
+    var total = 0.0
+    for key, evidence in @profiles[id].contexts {
+      weight = @profiles[id].weight(evidence)
+      total += weight * (pools[key].weight - weight)
+    }
+
+    (id, total / F64(ids.size - 1))
+  })
+
+  lowest = means.values().min_by(mean => mean) else panic("the list has tokens")
+  ids.filter(id => means[id] <= lowest + tie_margin)
+}
+
+fn Thesaurus.outlier(self, odd: TokenId, others: [TokenId], max_contexts: Limit) -> Outlier {
+  claim result.token == @counts.token(odd) and @sets_apart(result.token, result.contexts)
+
+  token = @counts.token(odd)
+  profile = @profiles[odd]
+  pair_count = F64(others.size) * F64(others.size - 1) / 2.0
+  var similarity = 0.0, others_similarity = 0.0, contexts = List<Contrast>()
+  for key, pool in @pools(others) {
+    invariant @sets_apart(token, contexts)
+
+    weight = if profile.contexts.get(key) is some(evidence) {
+      profile.weight(evidence)
+    } else {
+      0.0
+    }
+
+    with_odd = weight * pool.weight / F64(others.size)
+    among_others = pool.pair_products / pair_count
+    similarity += with_odd
+    others_similarity += among_others
+    if among_others > with_odd * (1.0 + tie_margin) {
+      context = @counts.context(key)
+      contexts.push(Contrast {
+        outlier_times: @counts.times_in(token, context),
+        context,
+        shared_by: @spellings(pool.members),
+        contribution: among_others - with_odd,
+      })
+    }
+  }
+
+  contexts.sort_by(
+    each => (
+      -each.contribution,
+      Int(each.context.side),
+      each.context.distance,
+      each.context.neighbor[..],
+    )
+  )
+  contexts.truncate(max_contexts)
+
+  // Rounding could take the similarity of identical profiles just past 1.
+  Outlier { token, similarity, others_similarity: min(others_similarity, 1.0), contexts }
+}
+
+fn Thesaurus.pools(self, ids: [TokenId]) -> Map<ContextKey, Pool> {
+  claim every key, pool in result {
+    every id in pool.members { id < @profiles.size and @profiles[id].contexts.has(key) }
+  }
+
+  var pools = Map<ContextKey, Pool>()
+  for id in ids {
+    for key, evidence in @profiles[id].contexts {
+      weight = @profiles[id].weight(evidence)
+      edit pool = pools.get_or_insert(key, Pool {})
+      pool.members.push(id)
+      pool.pair_products += weight * pool.weight
+      pool.weight += weight
+    }
+  }
+
+  pools
+}
+
+fn Thesaurus.spellings(self, ids: [TokenId]) -> List<Text> { ids.map(id => @counts.token(id)) }
+
+// Each context that's cited was observed with all the tokens that are said to share it, and with
+// the odd one as often as is said.
+pub spec fn Thesaurus.sets_apart(self, odd: Str, contexts: [Contrast]) -> Bool {
+  every cited in contexts {
+    cited.outlier_times == @counts.times_in(odd, cited.context)
+      and every token in cited.shared_by { @counts.times_in(token, cited.context) >= 1 }
+  }
+}

@@ -1,0 +1,88 @@
+import thesaurus { LacksEvidence, TooFewTokens }
+import ./model
+import ./samples { Corpus, Letter, after, before, cafe, everything, is_close, thesaurus_of }
+
+test "the odd one out lacks the contexts that the others share" {
+  :odd(outlier) = thesaurus_of(cafe)
+      .odd_one_out(["tea", "floor", "juice", "coffee"], max_contexts: 2)
+    else panic("expected no tie")
+  expect outlier.token == "floor" and outlier.similarity < outlier.others_similarity
+  expect outlier.contexts.map(cited => cited.context) == [before("sip", 2), after("slowly")]
+  expect outlier.contexts[0].shared_by == ["coffee", "juice", "tea"]
+  expect outlier.contexts[0].outlier_times == 0
+}
+
+test "the list's order and repeats don't matter" {
+  book = thesaurus_of(cafe)
+  expect book.odd_one_out(["floor", "tea", "floor", "floor", "coffee"])
+    == book.odd_one_out(["coffee", "tea", "floor"])
+}
+
+test "nobody is singled out from tokens that are all alike, all unlike, or in two pairs" {
+  book = thesaurus_of(["red car", "blue car", "teal car", "big box", "small box", "ping"])
+  expect book.odd_one_out(["red", "blue", "teal"]) == :tie(["blue", "red", "teal"])
+  expect book.odd_one_out(["red", "big", "ping"]) == :tie(["big", "ping", "red"])
+  expect book.odd_one_out(["red", "blue", "big", "small"]) == :tie(["big", "blue", "red", "small"])
+  expect book.odd_one_out(["red", "blue", "big", "ping"]) == :tie(["big", "ping"])
+}
+
+test "a token with the same contexts in other proportions is still justified as odd" {
+  book = thesaurus_of(["a x", "a x", "a y", "b x", "b x", "b y", "c x", "c y", "c y"])
+  :odd(outlier) = book.odd_one_out(["a", "b", "c"]) else panic("expected no tie")
+  expect outlier.token == "c"
+  expect outlier.contexts.map(cited => (cited.context, cited.outlier_times)) == [(after("x"), 5)]
+}
+
+test "a rare token is reported as lacking evidence, and not as odd" {
+  book = thesaurus_of(cafe, ["anvil"])
+  expect book.odd_one_out(["tea", "coffee", "anvil"]) fails LacksEvidence { token: "anvil", .. }
+}
+
+test "a list needs three different tokens" {
+  book = thesaurus_of(cafe)
+  expect book.odd_one_out([]) fails TooFewTokens { count: 0 }
+  expect book.odd_one_out(["tea", "floor", "tea"]) fails TooFewTokens { count: 2 }
+}
+
+test "the odd one out matches the model" (corpus: Corpus) {
+  tokens = Letter.all.map(letter => letter.name).filter(token => model.has_evidence(corpus, token))
+  if tokens.size < 3 {
+    expect corpus.thesaurus().odd_one_out(tokens) fails TooFewTokens { .. }
+    return
+  }
+
+  means =
+    tokens.map(token => (token, model.add_up(model.mean_shares(corpus, [token], tokens).values())))
+  lowest = means.filter(((_, mean)) => means.all(((_, other)) => mean <= other + 1e-9))
+  match corpus.thesaurus().odd_one_out(tokens, everything) {
+    :tie(tied) => expect tied.size >= 2 and tied == lowest.map(((token, _)) => "{token}")
+    :odd(outlier) => {
+      expect lowest.size == 1 and outlier.token == lowest[0].0
+      others = tokens.filter(token => token != outlier.token)
+      among_others = model.mean_shares(corpus, others, others)
+      with_odd = model.mean_shares(corpus, [outlier.token], others)
+      expect is_close(outlier.similarity, lowest[0].1)
+      expect is_close(outlier.others_similarity, model.add_up(among_others.values()))
+
+      gaps =
+        Map.of_pairs(among_others.map((context, share) => (context, share - with_odd[context])))
+      expect not outlier.contexts.is_empty()
+      expect outlier.contexts.size == gaps.count((_, gap) => gap > 0.0 and not is_close(gap, 0.0))
+      expect outlier.contexts.map(cited => -cited.contribution).is_sorted()
+      for cited in outlier.contexts {
+        expect is_close(cited.contribution, gaps[cited.context])
+        holders = others.filter(token => model.profile(corpus, token).has(cited.context))
+        expect holders.size >= 2 and cited.shared_by == holders.map(token => "{token}")
+      }
+    }
+  }
+}
+
+test "a context that all the tokens have alike isn't cited, however the sums round" {
+  names = List.filled_by(each(2..30), number => "pump{number}")
+  var lines = List<Text>()
+  for name in names { lines.append(["the {name} runs", "the z sits"]) }
+  book = thesaurus_of(lines)
+  :odd(outlier) = book.odd_one_out(names + ["z"]) else panic("expected no tie")
+  expect outlier.contexts.map(cited => cited.context) == [after("runs")]
+}
