@@ -1,0 +1,55 @@
+// Tries the package on a file of your own.
+import cli
+import io
+import thesaurus { Context, Counts, Distance, Thesaurus }
+
+// Shows each token's substitutes and companions, and the odd one out if there are three or more.
+data Explore {
+  window: Distance = 2,  // how far to look on each side
+  file: cli.File,        // a sequence on each line, with spaces between its tokens
+  tokens: List<Text>,
+}
+
+Explore is cli.Cli { file as "FILE", tokens as "TOKEN" }
+
+fn main() -> u8 {
+  explore = cli.read<Explore>("explore") catch e { return cli.report(e) }
+  text = io.read_text(explore.file.path())
+  var counts = Counts(explore.window)
+  for line in text.lines() { counts.add(line.words().list()) }
+  book = Thesaurus(counts)
+
+  for token in explore.tokens {
+    print_entry(book, token) catch lack { Console.print("{lack}") }
+  }
+
+  known = Set.of(explore.tokens.filter(token => book.has_evidence(token)))
+  if known.size >= 3 { print_odd_one_out(book, known.keys()) }
+  0
+}
+
+fn print_entry(book: Thesaurus, token: Str) {
+  substitutes = book.substitutes(token, limit: 5, max_contexts: 3)
+  Console.print("Substitutes for {token}")
+  for each in substitutes {
+    print_row(each.token, each.similarity, each.contexts.map(cited => cited.context))
+  }
+
+  Console.print("Companions of {token}")
+  for each in book.companions(token, limit: 5, max_contexts: 3) {
+    print_row(each.token, each.score, each.contexts.map(cited => cited.context))
+  }
+}
+
+fn print_odd_one_out(book: Thesaurus, tokens: [Str]) {
+  Console.print("The odd one out")
+  match book.odd_one_out(tokens, max_contexts: 3) {
+    :odd(odd) => print_row(odd.token, odd.similarity, odd.contexts.map(cited => cited.context))
+    :tie(tied) => Console.print("  is a tie between {tied.join(", ")}")
+  }
+}
+
+fn print_row(token: Str, score: F64, contexts: [Context]) {
+  cited = contexts.map(context => "{context}").join(", ")
+  Console.print("  {token.pad_end(16)} {score.to_fixed(2).pad_start(10)}  {cited}")
+}

@@ -1,0 +1,63 @@
+// Tests of all the answers together.
+import random
+import thesaurus { Counts, Thesaurus }
+import ./samples { Corpus, counted, everything }
+
+test "other batches, in another order, give the same answers to the last bit" (corpus: Corpus) {
+  whole = corpus.thesaurus()
+  var counts = Counts(corpus.window)
+  backward = corpus.sequences().reversed()
+  for batch in backward.chunks(2) { counts.merge(counted(copy batch, corpus.window)) }
+  batched = Thesaurus(counts, whole.options)
+
+  tokens = whole.counts.tokens().filter(token => whole.has_evidence(token))
+  for token in tokens {
+    expect batched.associations(token) == whole.associations(token)
+    expect batched.substitutes(token) == whole.substitutes(token)
+    expect batched.companions(token) == whole.companions(token)
+  }
+
+  if tokens.size >= 3 {
+    expect batched.odd_one_out(tokens) == whole.odd_one_out(tokens)
+  }
+}
+
+const families = 12
+const family_size = 5
+
+// Each title has a part, its own maker, its family's material and unit, and two random words.
+fn noisy_catalog() -> Thesaurus {
+  var rng = random.new(7), counts = Counts(2)
+  for _ in 0..6000 {
+    family = rng.below(families)
+    part = "{family}.{rng.below(family_size)}"
+    title: List<Text> = [
+      "word{rng.below(40)}",
+      "maker{part}",
+      "material{family}",
+      "part{part}",
+      "unit{family}",
+      "word{rng.below(40)}",
+    ]
+    counts.add(title)
+  }
+
+  Thesaurus(counts)
+}
+
+test "the families that were planted in a noisy catalog are found" {
+  book = noisy_catalog()
+  for family in 0..families {
+    parts = List.filled_by(family_size, number => "part{family}.{number}")
+    expect book.substitutes(parts[0], family_size - 1).map(each => each.token).sorted()
+      == parts[1..]
+
+    companions = book.companions(parts[0], everything)
+    expect companions[..3].map(each => each.token)
+      == ["maker{family}.0", "material{family}", "unit{family}"]
+    expect companions[3].score < companions[2].score / 20.0
+
+    stray = "part{(family + 1) % families}.0"
+    expect book.odd_one_out(parts + [stray]) is :odd(outlier) and outlier.token == stray
+  }
+}
