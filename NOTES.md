@@ -12,4 +12,12 @@
 3. A token that I've supplied too rarely is reported as lacking evidence, and is never offered as an answer.
 4. Every context cited for a pair was observed with both tokens, as often as the citation says.
 5. No answer rests on an association that occurs only as often as chance, or less.
-6. Every substitute, companion and odd one out comes with a context that justifies it.
+6. Every substitute, companion and odd one out comes with a context that justifies it, unless I ask for none.
+
+## Other rules
+- Answers with equal scores are in the order of their tokens' bytes.
+- A token that lacks evidence can still be the neighbor in another token's context.
+- A token that repeats has itself in its profile, but isn't its own companion.
+- If several of a query's tokens lack evidence, the first is reported, even in a list that's also too short.
+- A list's order and repeats don't affect its odd one out. Mean similarities within 1e-9 of the lowest are a tie.
+- A token with enough occurrences and an empty profile has no substitutes or companions. Its similarity to anything is 0, even to itself, so it can be the odd one out.
