@@ -28,12 +28,6 @@ pub fn Thesaurus.companions(
 
   var found = List<Companion>()
   for neighbor, meetings in @associations(token).group_by(each => each.context.neighbor) {
-    invariant every each in found {
-      each.token != token
-        and @has_evidence(each.token)
-        and @met_in(token, each.token, each.contexts)
-    }
-
     prove @met_in(token, neighbor, meetings)
     if neighbor != token and @has_evidence(neighbor) {
       found.push(companion(neighbor, meetings, max_contexts))

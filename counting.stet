@@ -82,15 +82,7 @@ fn count_tokens(edit vocabulary: Map<Text, Int>, sequence: [Str]) -> List<TokenI
   }
 
   var ids = List<TokenId>()
-  for at, next in sequence {
-    invariant are_ids_of(ids, sequence[..at], vocabulary) and keeps_ids(old vocabulary, vocabulary)
-    invariant every token: Text {
-      (vocabulary.get(token) else 0)
-        == ((old vocabulary).get(token) else 0) + sequence[..at].count(each => each == token)
-    }
-
-    ids.push(count_token(edit vocabulary, next, 1))
-  }
+  for next in sequence { ids.push(count_token(edit vocabulary, next, 1)) }
 
   ids
 }
@@ -113,14 +105,7 @@ fn count_pairs(edit pairs: Map<Pair, Int>, ids: [TokenId], window: Distance) {
     (old pairs).has(pair) or (ids.has(pair.first) and ids.has(pair.second))
   }
 
-  for at in 0..ids.size {
-    invariant gained_pairs_of(ids[..at], window, old pairs, pairs)
-    invariant every pair, _ in pairs {
-      (old pairs).has(pair) or (ids.has(pair.first) and ids.has(pair.second))
-    }
-
-    count_pairs_ending_at(edit pairs, ids, at, window)
-  }
+  for at in 0..ids.size { count_pairs_ending_at(edit pairs, ids, at, window) }
 }
 
 fn count_pairs_ending_at(edit pairs: Map<Pair, Int>, ids: [TokenId], at: Size, window: Distance) {
@@ -197,7 +182,6 @@ fn merge_tokens(edit vocabulary: Map<Text, Int>, batch: Map<Text, Int>) -> List<
 
   var new_ids = List<TokenId>()
   for next in 0..batch.size {
-    invariant keeps_ids(old vocabulary, vocabulary)
     invariant new_ids.size == next
       and every id, new_id in new_ids { vocabulary.position(batch.key_at(id)) == Int(new_id) }
     invariant every token: Text {

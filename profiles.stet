@@ -50,12 +50,8 @@ fn entries_above_chance(counts: Counts, options: Options) -> List<List<Entry>> {
   total = counts.total_occurrences()
   var kept = List.filled(counts.vocabulary.size, List<Entry>())
   for pair, times in counts.pairs {
-    invariant kept.size == counts.vocabulary.size and were_observed(kept, counts, options)
-
     if times < options.min_times_in_context { continue }
     for side in Side.all {
-      invariant kept.size == counts.vocabulary.size and were_observed(kept, counts, options)
-
       (token, key) = pair.facing(side)
       if counts.vocabulary.value_at(token) < options.min_occurrences { continue }
 

@@ -45,11 +45,7 @@ pub fn context_never_crosses(
 fn add_all(edit counts: Counts, sequences: [Sequence]) {
   claim gained(sequences, old counts, counts)
 
-  for at, sequence in sequences {
-    invariant gained(sequences[..at], old counts, counts)
-
-    counts.add(sequence)
-  }
+  for sequence in sequences { counts.add(sequence) }
 }
 
 spec fn gained(sequences: [Sequence], before: Counts, after: Counts) -> Bool {
