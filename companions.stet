@@ -18,6 +18,7 @@ pub fn Thesaurus.companions(
   max_contexts: Limit = 5,
 ) -> List<Companion> fails LacksEvidence {
   claim fails == not @has_evidence(token)
+  claim if fails LacksEvidence(lack) { @reports(lack, token) }
   claim if succeeds {
     every each in result {
       each.token != token

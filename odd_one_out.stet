@@ -47,6 +47,7 @@ data Pool { members: List<TokenId> = [], weight: F64 = 0.0, pair_products: F64 =
 pub fn Thesaurus.odd_one_out(self, tokens: [Str], max_contexts: Limit = 5) -> Verdict
     fails LacksEvidence | TooFewTokens {
   claim (fails LacksEvidence) == any token in tokens { not @has_evidence(token) }
+  claim if fails LacksEvidence(lack) { @reports_first(lack, tokens) }
   claim if succeeds and result is :odd(outlier) {
     tokens.has(outlier.token) and @sets_apart(outlier.token, outlier.contexts)
   }
@@ -66,6 +67,7 @@ pub fn Thesaurus.odd_one_out(self, tokens: [Str], max_contexts: Limit = 5) -> Ve
 // They're in the order of their spelling, so that sums over them always round the same way.
 fn Thesaurus.distinct_ids(self, tokens: [Str]) -> List<TokenId> {
   claim fails == any token in tokens { not @has_evidence(token) }
+  claim if fails LacksEvidence(lack) { @reports_first(lack, tokens) }
   claim if succeeds {
     every id in result { id < @profiles.size and tokens.has(@counts.token(id)) }
   }
@@ -164,6 +166,13 @@ fn Thesaurus.pools(self, ids: [TokenId]) -> Map<ContextKey, Pool> {
 }
 
 fn Thesaurus.spellings(self, ids: [TokenId]) -> List<Text> { ids.map(id => @counts.token(id)) }
+
+// The failure is about the first of the tokens that lacks evidence.
+pub spec fn Thesaurus.reports_first(self, lack: LacksEvidence, tokens: [Str]) -> Bool {
+  any at in 0..tokens.size {
+    @reports(lack, tokens[at]) and every earlier in 0..at { @has_evidence(tokens[earlier]) }
+  }
+}
 
 // Each context that's cited was observed with all the tokens that are said to share it, and with
 // the odd one as often as is said.

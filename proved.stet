@@ -1,5 +1,6 @@
 // Laws about several calls. This file is only here for its proofs, and users can't import it.
 import ./counting { Counts, Distance, pairs_in }
+import ./thesaurus { Options, Thesaurus }
 
 pub type Sequence = List<Str>
 
@@ -40,6 +41,22 @@ pub fn context_never_crosses(
   var counts = Counts(window)
   add_all(edit counts, sequences)
   counts.times_followed(first, second, distance)
+}
+
+// A token has evidence exactly when the sequences hold it at least as often as the options ask.
+pub fn evidence_follows_the_sequences(
+  sequences: [Sequence],
+  window: Distance,
+  options: Options,
+  token: Str,
+) -> Bool {
+  spec supplied = sequences.sum(sequence => sequence.count(each => each == token))
+
+  claim result == (supplied >= options.min_occurrences)
+
+  var counts = Counts(window)
+  add_all(edit counts, sequences)
+  Thesaurus(counts, options).has_evidence(token)
 }
 
 fn add_all(edit counts: Counts, sequences: [Sequence]) {

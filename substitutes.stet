@@ -34,6 +34,7 @@ pub fn Thesaurus.substitutes(
   max_contexts: Limit = 5,
 ) -> List<Substitute> fails LacksEvidence {
   claim fails == not @has_evidence(token)
+  claim if fails LacksEvidence(lack) { @reports(lack, token) }
   claim if succeeds {
     every each in result {
       each.token != token
@@ -50,6 +51,10 @@ pub fn Thesaurus.substitutes(
 pub fn Thesaurus.compare(self, first: Str, second: Str, max_contexts: Limit = 5) -> Substitute
     fails LacksEvidence {
   claim fails == not (@has_evidence(first) and @has_evidence(second))
+  claim if fails LacksEvidence(lack) {
+    @reports(lack, if @has_evidence(first) { second } else { first })
+  }
+
   claim if succeeds {
     result.token == second and @both_seen_in(first, second, result.contexts)
   }

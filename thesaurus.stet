@@ -55,12 +55,18 @@ pub fn Thesaurus.new(take counts: Counts, options: Options = Options {}) -> Thes
 
 // Whether the token was seen often enough to be asked about.
 pub fn Thesaurus.has_evidence(self, token: Str) -> Bool {
+  claim result == (@counts.occurrences(token) >= @options.min_occurrences)
+
+  // Whatever the options, nothing is said about a token that was never supplied.
+  claim if result { @counts.occurrences(token) >= 1 }
+
   @counts.occurrences(token) >= @options.min_occurrences
 }
 
 // The token's whole profile, with the strongest association first.
 pub fn Thesaurus.associations(self, token: Str) -> List<Association> fails LacksEvidence {
   claim fails == not @has_evidence(token)
+  claim if fails LacksEvidence(lack) { @reports(lack, token) }
   claim if succeeds {
     every each in result { @observed(token, each.context, each.evidence) }
   }
@@ -77,6 +83,7 @@ pub fn Thesaurus.associations(self, token: Str) -> List<Association> fails Lacks
 
 fn Thesaurus.evidenced_id(self, token: Str) -> TokenId {
   claim fails == not @has_evidence(token)
+  claim if fails LacksEvidence(lack) { @reports(lack, token) }
   claim if succeeds { @counts.id_of(token) == result }
 
   if @has_evidence(token) and @counts.id_of(token) is some(id) { return id }
@@ -85,6 +92,14 @@ fn Thesaurus.evidenced_id(self, token: Str) -> TokenId {
     occurrences: @counts.occurrences(token),
     needed: @options.min_occurrences,
   }
+}
+
+// The failure names this token, with its true count and the threshold that it falls short of.
+pub spec fn Thesaurus.reports(self, lack: LacksEvidence, token: Str) -> Bool {
+  lack.token == token
+    and lack.occurrences == @counts.occurrences(token)
+    and lack.needed == @options.min_occurrences
+    and lack.occurrences < lack.needed
 }
 
 // The token was counted in this context, exactly as often as the evidence says.

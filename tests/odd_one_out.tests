@@ -38,6 +38,16 @@ test "a rare token is reported as lacking evidence, and not as odd" {
   expect book.odd_one_out(["tea", "coffee", "anvil"]) fails LacksEvidence { token: "anvil", .. }
 }
 
+test "the first token that lacks evidence is reported, even in a list that's too short" {
+  book = thesaurus_of(cafe, ["anvil tongs tongs"])
+  first = each("anvil", "tongs", "unseen")
+  second = each("anvil", "tongs", "unseen")
+
+  expect book.odd_one_out(["tea", first, "coffee", second]) fails LacksEvidence(lack)
+    and lack.token == first
+  expect book.odd_one_out([first, second]) fails LacksEvidence(lack) and lack.token == first
+}
+
 test "a list needs three different tokens" {
   book = thesaurus_of(cafe)
   expect book.odd_one_out([]) fails TooFewTokens { count: 0 }

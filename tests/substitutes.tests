@@ -38,6 +38,18 @@ test "a rare token is neither offered nor compared, however well it matches" {
   expect book.compare("chai", "tea") fails lack
 }
 
+test "if both tokens lack evidence, the first is reported" {
+  book = thesaurus_of(cafe, ["chai chai mate"])
+  expect book.compare("chai", each("mate", "unseen")) fails LacksEvidence {
+    token: "chai",
+    occurrences: 2,
+    needed: 5,
+  }
+
+  expect book.compare("mate", "chai") fails LacksEvidence { token: "mate", .. }
+  expect book.compare("unseen", "chai") fails LacksEvidence { token: "unseen", .. }
+}
+
 test "a token that's always alone is like nothing" {
   book = thesaurus_of(["ping", "brew tea"])
   expect book.substitutes("ping").is_empty()
