@@ -26,6 +26,32 @@ test "nobody is singled out from tokens that are all alike, all unlike, or in tw
   expect book.odd_one_out(["red", "blue", "big", "ping"]) == :tie(["big", "ping"])
 }
 
+// Each of a, b and c comes before d and before e this many times, and c before d once more.
+fn nearly_alike(times: Int) -> Corpus {
+  var letters: List<List<Letter>> = [[:c, :d]]
+  for first in [Letter.a, :b, :c] {
+    for second in [Letter.d, :e] { letters.grow_by(times, [first, second]) }
+  }
+
+  Corpus { letters, window: 1, min_occurrences: 1, min_times_in_context: 1 }
+}
+
+// How far the mean similarity of c is below that of a, which is the same as that of b.
+fn gap_below(corpus: Corpus) -> F64 { (1.0 - model.similarity(corpus, "a", "c")) / 2.0 }
+
+test "mean similarities that are just within 1e-9 are a tie" {
+  corpus = nearly_alike(11_500)
+  expect 0.98e-9 < gap_below(corpus) < 1e-9
+  expect corpus.thesaurus().odd_one_out(["a", "b", "c"]) == :tie(["a", "b", "c"])
+}
+
+test "a token that's just over 1e-9 below the rest is odd, and has a context to show for it" {
+  corpus = nearly_alike(11_300)
+  expect 1e-9 < gap_below(corpus) < 1.02e-9
+  :odd(outlier) = corpus.thesaurus().odd_one_out(["a", "b", "c"]) else panic("expected no tie")
+  expect outlier.token == "c" and outlier.contexts.map(cited => cited.context) == [after("e")]
+}
+
 test "a token with the same contexts in other proportions is still justified as odd" {
   book = thesaurus_of(["a x", "a x", "a y", "b x", "b x", "b y", "c x", "c y", "c y"])
   :odd(outlier) = book.odd_one_out(["a", "b", "c"]) else panic("expected no tie")
