@@ -49,4 +49,12 @@ fn main() {
     book.counts.tokens().filter(token => token.starts_with("event") and book.has_evidence(token))
   verdict = book.odd_one_out(events + ["open0"])
   insist(verdict is :odd(odd) and odd.token == "open0", "a marker should be odd among the events")
+
+  // Thousands of events have the same noise near them, and a search has to visit them all.
+  compared = book.counts.tokens()
+    .filter(token => token != events[0] and book.has_evidence(token))
+    .map(token => book.compare(events[0], token))
+  justified = compared.filter(each => each.shared_count > 0).sorted_by(each => -each.similarity)
+  insist(justified.size > 9000, "most events should share a context")
+  insist(book.substitutes(events[0], Int.max_value()) == justified, "a search should miss nothing")
 }

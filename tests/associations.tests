@@ -1,6 +1,9 @@
 import thesaurus { Counts, LacksEvidence, Options, Thesaurus }
 import ./model
-import ./samples { Corpus, Letter, after, before, counted, is_close, split, thesaurus_of }
+import ./samples {
+  Corpus, Letter, Sample, after, before, counted, is_close, split, thesaurus_of, wide_corpus,
+  wide_tokens,
+}
 
 test "the most distinctive context comes first" {
   [pot, the] =
@@ -41,20 +44,28 @@ test "a thesaurus can be made of nothing, or of one token" {
   expect book.associations("a").is_empty()
 }
 
-test "associations match the model" (corpus: Corpus, letter: Letter) {
+test "associations match the model" (sample: Sample, letter: Letter) {
+  check_associations(sample.corpus(), letter.name)
+}
+
+test "associations match the model among hundreds of tokens" {
+  check_associations(wide_corpus(), each(wide_tokens))
+}
+
+fn check_associations(corpus: Corpus, token: Str) {
   book = corpus.thesaurus()
-  if not model.has_evidence(corpus, letter.name) {
-    expect book.associations(letter.name) fails LacksEvidence { .. }
+  if not model.has_evidence(corpus, token) {
+    expect book.associations(token) fails LacksEvidence { .. }
     return
   }
 
-  found = book.associations(letter.name)
-  expected = model.profile(corpus, letter.name)
+  found = book.associations(token)
+  expected = model.profile(corpus, token)
   expect found.size == expected.size
     and Set.of(found.map(each => each.context)) == Set.of(expected.keys())
   expect found.map(each => -each.evidence.strength).is_sorted()
   for each in found {
-    expect each.evidence.times == model.times_in(corpus.sequences(), letter.name, each.context)
+    expect each.evidence.times == model.times_in(corpus.sequences, token, each.context)
     expect each.evidence.strength > 0.0 and is_close(each.evidence.strength, expected[each.context])
   }
 }

@@ -1,6 +1,8 @@
 import thesaurus { LacksEvidence }
 import ./model
-import ./samples { Corpus, Letter, after, cafe, everything, is_close, thesaurus_of }
+import ./samples {
+  Corpus, Sample, after, cafe, everything, is_close, thesaurus_of, wide_corpus, wide_tokens,
+}
 
 test "a token's neighbors are its companions, and its substitutes aren't" {
   book = thesaurus_of(cafe)
@@ -42,12 +44,23 @@ test "a token that repeats isn't its own companion" {
   expect not book.associations("retry").is_empty() and book.companions("retry").is_empty()
 }
 
-test "companions match the model" (corpus: Corpus) {
+test "companions match the model" (sample: Sample) {
+  corpus = sample.corpus()
+  check_companions(corpus, model.evidenced_tokens(corpus))
+}
+
+test "companions match the model among hundreds of tokens" {
+  corpus = wide_corpus()
+  expect corpus.thesaurus().companions("the", everything).size > 250
+  check_companions(corpus, wide_tokens)
+}
+
+fn check_companions(corpus: Corpus, asked: [Text]) {
   book = corpus.thesaurus()
-  tokens = Letter.all.map(letter => letter.name).filter(token => model.has_evidence(corpus, token))
-  for token in tokens {
+  tokens = model.evidenced_tokens(corpus)
+  for token in asked {
     found = book.companions(token, everything, everything)
-    expect found.map(each => -each.score).is_sorted()
+    expect found.map(each => (-each.score, each.token)).is_sorted()
     expect found.all(each => tokens.has(each.token))
     profile = model.profile(corpus, token)
     for other in tokens {
@@ -56,8 +69,9 @@ test "companions match the model" (corpus: Corpus) {
       expect book.compare(token, other).is_also_companion == is_companion
     }
 
+    scores = model.companion_scores(corpus, token)
     for each in found {
-      expect is_close(each.score, model.companion_score(corpus, token, each.token))
+      expect is_close(each.score, scores[each.token])
       meetings = profile.keys().filter(context => context.neighbor == each.token)
       expect Set.of(each.contexts.map(cited => cited.context)) == Set.of(meetings)
     }

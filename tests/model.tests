@@ -1,15 +1,15 @@
 // A slow, plain version of the package. It scans the sequences for every answer, and calls none of
 // the package's code.
-import thesaurus { Context }
-import ./samples { Corpus, Sequences, letter_contexts }
+import thesaurus { Context, Side }
+import ./samples { Corpus, Sequences }
 
 pub fn occurrences(sequences: Sequences, token: Str) -> Int {
   sequences.sum(sequence => sequence.count(each => each == token))
 }
 
-// Whatever stood at the context's side and distance, for each occurrence of the token.
-fn neighbors(sequences: Sequences, token: Str, context: Context) -> List<Text> {
-  offset = if context.side is :before { -context.distance } else { context.distance }
+// Whatever stood at that side and distance, for each occurrence of the token.
+fn neighbors(sequences: Sequences, token: Str, side: Side, distance: Int) -> List<Text> {
+  offset = if side is :before { -distance } else { distance }
   var found = List<Text>()
   for sequence in sequences {
     for at, each in sequence {
@@ -21,26 +21,46 @@ fn neighbors(sequences: Sequences, token: Str, context: Context) -> List<Text> {
 }
 
 pub fn times_in(sequences: Sequences, token: Str, context: Context) -> Int {
-  neighbors(sequences, token, context).count(neighbor => neighbor == context.neighbor)
+  neighbors(sequences, token, context.side, context.distance)
+    .count(neighbor => neighbor == context.neighbor)
 }
 
 pub fn has_evidence(corpus: Corpus, token: Str) -> Bool {
-  occurrences(corpus.sequences(), token) >= corpus.min_occurrences
+  occurrences(corpus.sequences, token) >= corpus.min_occurrences
+}
+
+// They're in the order of their bytes.
+pub fn evidenced_tokens(corpus: Corpus) -> List<Text> {
+  tokens = Set.of(corpus.sequences.flat_map(sequence => sequence)).keys()
+  tokens.filter(token => has_evidence(corpus, token)).sorted()
+}
+
+fn tally(tokens: [Text]) -> Map<Text, Int> {
+  var totals = Map<Text, Int>()
+  for token in tokens { totals.increment(token) }
+  totals
 }
 
 // The strength of each context that the token has more often than chance.
 pub fn profile(corpus: Corpus, token: Str) -> Map<Context, F64> {
-  sequences = corpus.sequences()
+  sequences = corpus.sequences
   var others = sequences.flat_map(sequence => sequence)
   if others.find(token) is some(at) { _ = others.remove(at) }
 
+  totals = tally(others)
   var strengths = Map<Context, F64>()
-  for context in letter_contexts(corpus.window) {
-    times = times_in(sequences, token, context)
-    if times < corpus.min_times_in_context { continue }
-    share = F64(times) / F64(neighbors(sequences, token, context).size)
-    chance = F64(others.count(other => other == context.neighbor)) / F64(others.size)
-    if share > chance { strengths[context] = (share / chance).log2() }
+  for side in Side.all {
+    for distance in 1..=corpus.window {
+      seen = neighbors(sequences, token, side, distance)
+      for neighbor, times in tally(seen) {
+        if times < corpus.min_times_in_context { continue }
+        share = F64(times) / F64(seen.size)
+        chance = F64(totals[neighbor]) / F64(others.size)
+        if share > chance {
+          strengths[Context { side, distance, neighbor }] = (share / chance).log2()
+        }
+      }
+    }
   }
 
   strengths
@@ -58,26 +78,32 @@ pub fn similarity(corpus: Corpus, first: Str, second: Str) -> F64 {
   add_up(direction(corpus, first).map((context, weight) => weight * (other.get(context) else 0.0)))
 }
 
-pub fn companion_score(corpus: Corpus, token: Str, companion: Str) -> F64 {
-  meetings = profile(corpus, token).filter((context, _) => context.neighbor == companion)
-  add_up(meetings.map((context, strength) => {
-    observed = F64(times_in(corpus.sequences(), token, context))
+// The score of each neighbor in the token's profile.
+pub fn companion_scores(corpus: Corpus, token: Str) -> Map<Text, F64> {
+  var scores = Map<Text, F64>()
+  for context, strength in profile(corpus, token) {
+    observed = F64(times_in(corpus.sequences, token, context))
     expected = observed / strength.exp2()
-    2.0 * (observed * (observed / expected).ln() - (observed - expected))
-  }))
+    scores.get_or_insert(context.neighbor, 0.0) += 2.0
+      * (observed * (observed / expected).ln() - (observed - expected))
+  }
+
+  scores
 }
 
 // What each context adds to the mean similarity of one of `firsts` and a different one of
 // `seconds`.
 pub fn mean_shares(corpus: Corpus, firsts: [Str], seconds: [Str]) -> Map<Context, F64> {
-  var shares = Map.of(letter_contexts(corpus.window), context => (context, 0.0)), pairs = 0.0
+  var shares = Map<Context, F64>(), pairs = 0.0
   directions = Map.of(seconds, token => ("{token}", direction(corpus, token)))
   for first in firsts {
     weights = direction(corpus, first)
     for second, other in directions {
       if second == first { continue }
       pairs += 1.0
-      for context, weight in weights { shares[context] += weight * (other.get(context) else 0.0) }
+      for context, weight in weights {
+        shares.get_or_insert(context, 0.0) += weight * (other.get(context) else 0.0)
+      }
     }
   }
 

@@ -1,6 +1,9 @@
 import thesaurus { LacksEvidence, TooFewTokens }
 import ./model
-import ./samples { Corpus, Letter, after, before, cafe, everything, is_close, thesaurus_of }
+import ./samples {
+  Corpus, Letter, Sample, after, before, cafe, everything, is_close, spelled, thesaurus_of,
+  wide_corpus,
+}
 
 test "the odd one out lacks the contexts that the others share" {
   :odd(outlier) = thesaurus_of(cafe)
@@ -33,7 +36,7 @@ fn nearly_alike(times: Int) -> Corpus {
     for second in [Letter.d, :e] { letters.grow_by(times, [first, second]) }
   }
 
-  Corpus { letters, window: 1, min_occurrences: 1, min_times_in_context: 1 }
+  Corpus { sequences: spelled(letters), window: 1, min_occurrences: 1, min_times_in_context: 1 }
 }
 
 // How far the mean similarity of c is below that of a, which is the same as that of b.
@@ -80,8 +83,19 @@ test "a list needs three different tokens" {
   expect book.odd_one_out(["tea", "floor", "tea"]) fails TooFewTokens { count: 2 }
 }
 
-test "the odd one out matches the model" (corpus: Corpus) {
-  tokens = Letter.all.map(letter => letter.name).filter(token => model.has_evidence(corpus, token))
+test "the odd one out matches the model" (sample: Sample) {
+  corpus = sample.corpus()
+  check_verdict(corpus, model.evidenced_tokens(corpus))
+}
+
+test "the odd one out matches the model for a dozen tokens out of hundreds" {
+  corpus = wide_corpus()
+  groups = model.evidenced_tokens(corpus).chunks(27).map(group => copy group)
+  offset = each(0..3)
+  check_verdict(corpus, groups.map(group => group[offset]))
+}
+
+fn check_verdict(corpus: Corpus, tokens: [Text]) {
   if tokens.size < 3 {
     expect corpus.thesaurus().odd_one_out(tokens) fails TooFewTokens { .. }
     return
@@ -100,8 +114,9 @@ test "the odd one out matches the model" (corpus: Corpus) {
       expect is_close(outlier.similarity, lowest[0].1)
       expect is_close(outlier.others_similarity, model.add_up(among_others.values()))
 
-      gaps =
-        Map.of_pairs(among_others.map((context, share) => (context, share - with_odd[context])))
+      gaps = Map.of_pairs(
+        among_others.map((context, share) => (context, share - (with_odd.get(context) else 0.0)))
+      )
       expect not outlier.contexts.is_empty()
       expect outlier.contexts.size == gaps.count((_, gap) => gap > 0.0 and not is_close(gap, 0.0))
       expect outlier.contexts.map(cited => -cited.contribution).is_sorted()

@@ -1,4 +1,5 @@
 // Ways to make sequences and counts for the tests.
+import random
 import thesaurus { Context, Counts, Options, Side, Thesaurus }
 
 // With only five, generated sequences often share their tokens.
@@ -42,15 +43,30 @@ pub fn letter_contexts(window: Int) -> List<Context> {
 
 pub type SmallThreshold = Int where 1 <= it <= 3
 
-// All that a generated thesaurus is made from.
+// All that a thesaurus is made from.
 pub data Corpus {
+  sequences: Sequences,
+  window: Int,
+  min_occurrences: Int,
+  min_times_in_context: Int,
+}
+
+// A corpus in the form that tests generate.
+pub data Sample {
   letters: List<List<Letter>>,
   window: SmallWindow,
   min_occurrences: SmallThreshold,
   min_times_in_context: SmallThreshold,
 }
 
-pub fn Corpus.sequences(self) -> Sequences { spelled(@letters) }
+pub fn Sample.corpus(self) -> Corpus {
+  Corpus {
+    sequences: spelled(@letters),
+    window: @window,
+    min_occurrences: @min_occurrences,
+    min_times_in_context: @min_times_in_context,
+  }
+}
 
 pub fn Corpus.thesaurus(self) -> Thesaurus {
   options = Options {
@@ -58,8 +74,24 @@ pub fn Corpus.thesaurus(self) -> Thesaurus {
     min_times_in_context: @min_times_in_context,
   }
 
-  Thesaurus(counted(@sequences(), @window), options)
+  Thesaurus(counted(@sequences, @window), options)
 }
+
+// Hundreds of different tokens, from common to too rare. Over 250 of them have "the" just before
+// them in their profiles.
+pub fn wide_corpus() -> Corpus {
+  var rng = random.new(3), sequences = List<List<Text>>()
+  for _ in 0..1000 {
+    var title: List<Text> = ["the", "item{rng.below(350)}"]
+    for _ in 0..rng.below(4) { title.push("word{rng.below(rng.below(40) + 1)}") }
+    sequences.push(title)
+  }
+
+  Corpus { sequences, window: 2, min_occurrences: 2, min_times_in_context: 1 }
+}
+
+// The model is too slow to be asked about all of the wide corpus's tokens.
+pub const wide_tokens: List<Text> = ["the", "item1", "word0", "word30"]
 
 // Counts each of the common lines five times, which is just enough evidence, and the rare ones
 // once.

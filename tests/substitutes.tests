@@ -1,6 +1,9 @@
 import thesaurus { LacksEvidence }
 import ./model
-import ./samples { Corpus, Letter, after, before, cafe, everything, is_close, thesaurus_of }
+import ./samples {
+  Corpus, Letter, Sample, after, before, cafe, everything, is_close, thesaurus_of, wide_corpus,
+  wide_tokens,
+}
 
 test "tokens that keep the same company are substitutes, and that company isn't" {
   found = thesaurus_of(cafe).substitutes("tea")
@@ -56,33 +59,52 @@ test "a token that's always alone is like nothing" {
   expect book.compare("ping", each("ping", "tea")).similarity == 0.0
 }
 
-test "a comparison matches the model" (corpus: Corpus, a: Letter, b: Letter) {
+test "a comparison matches the model" (sample: Sample, a: Letter, b: Letter) {
+  check_comparison(sample.corpus(), a.name, b.name)
+}
+
+test "a comparison matches the model among hundreds of tokens" {
+  check_comparison(wide_corpus(), each(wide_tokens), each(wide_tokens))
+}
+
+fn check_comparison(corpus: Corpus, a: Str, b: Str) {
   book = corpus.thesaurus()
-  if not (model.has_evidence(corpus, a.name) and model.has_evidence(corpus, b.name)) {
-    expect book.compare(a.name, b.name) fails LacksEvidence { .. }
+  if not (model.has_evidence(corpus, a) and model.has_evidence(corpus, b)) {
+    expect book.compare(a, b) fails LacksEvidence { .. }
     return
   }
 
-  found = book.compare(a.name, b.name, everything)
-  expect is_close(found.similarity, model.similarity(corpus, a.name, b.name))
+  found = book.compare(a, b, everything)
+  expect is_close(found.similarity, model.similarity(corpus, a, b))
   expect 0.0 <= found.similarity <= 1.0
-  expect found.similarity == book.compare(b.name, a.name).similarity
+  expect found.similarity == book.compare(b, a).similarity
 
-  first = model.direction(corpus, a.name)
-  second = model.direction(corpus, b.name)
+  first = model.direction(corpus, a)
+  second = model.direction(corpus, b)
   expect found.contexts.size == found.shared_count
   expect found.shared_count == first.count((context, _) => second.has(context))
   expect found.contexts.map(cited => -cited.contribution).is_sorted()
   for cited in found.contexts {
-    expect cited.first.times == model.times_in(corpus.sequences(), a.name, cited.context)
-    expect cited.second.times == model.times_in(corpus.sequences(), b.name, cited.context)
+    expect cited.first.times == model.times_in(corpus.sequences, a, cited.context)
+    expect cited.second.times == model.times_in(corpus.sequences, b, cited.context)
     expect is_close(cited.contribution, first[cited.context] * second[cited.context])
   }
 }
 
-test "a search finds what comparing with every token would" (corpus: Corpus) {
+test "a search finds what comparing with every token would" (sample: Sample) {
+  check_search(sample.corpus())
+}
+
+test "a search follows a context that hundreds of tokens have" {
+  corpus = wide_corpus()
+  found = corpus.thesaurus().substitutes("item1", everything, everything)
+  expect found.count(each => each.contexts.any(cited => cited.context == before("the"))) > 250
+  check_search(corpus)
+}
+
+fn check_search(corpus: Corpus) {
   book = corpus.thesaurus()
-  tokens = Letter.all.map(letter => letter.name).filter(token => model.has_evidence(corpus, token))
+  tokens = model.evidenced_tokens(corpus)
   for token in tokens {
     compared = tokens.filter(other => other != token).map(other => book.compare(token, other))
     justified = compared.filter(each => not each.contexts.is_empty())

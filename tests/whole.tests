@@ -1,12 +1,18 @@
 // Tests of all the answers together.
 import random
 import thesaurus { Counts, Thesaurus }
-import ./samples { Corpus, counted, everything }
+import ./samples { Corpus, Sample, counted, everything, wide_corpus }
 
-test "other batches, in another order, give the same answers to the last bit" (corpus: Corpus) {
+test "other batches, in another order, give the same answers to the last bit" (sample: Sample) {
+  check_batches(sample.corpus())
+}
+
+test "batches give the same answers among hundreds of tokens" { check_batches(wide_corpus()) }
+
+fn check_batches(corpus: Corpus) {
   whole = corpus.thesaurus()
   var counts = Counts(corpus.window)
-  backward = corpus.sequences().reversed()
+  backward = corpus.sequences.reversed()
   for batch in backward.chunks(2) { counts.merge(counted(copy batch, corpus.window)) }
   batched = Thesaurus(counts, whole.options)
 
