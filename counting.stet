@@ -36,7 +36,7 @@ pub type Counts {
   }
 
 pub fn Counts.new(window: Distance) -> Counts {
-  claim result.window == window
+  claim result.window == window and result.exact_total() == 0
   claim every token: Text { result.occurrences(token) == 0 }
   claim every first: Text, second: Text, distance: Distance {
     result.times_followed(first, second, distance) == 0
@@ -48,6 +48,7 @@ pub fn Counts.new(window: Distance) -> Counts {
 // Counts one whole sequence, such as a sentence, a product's title or a session's events.
 pub fn Counts.add(edit self, sequence: [Str]) {
   claim @window == old @window
+  claim @exact_total() == (old self).exact_total() + sequence.size
   claim every token: Text {
     @occurrences(token) == (old self).occurrences(token) + sequence.count(each => each == token)
   }
@@ -76,6 +77,7 @@ pub fn Counts.add(edit self, sequence: [Str]) {
 // Returns the id of each token in the sequence.
 fn count_tokens(edit vocabulary: Map<Text, Int>, sequence: [Str]) -> List<TokenId> {
   claim are_ids_of(result, sequence, vocabulary) and keeps_ids(old vocabulary, vocabulary)
+  claim vocabulary.values().sum() == (old vocabulary).values().sum() + sequence.size
   claim every token: Text {
     (vocabulary.get(token) else 0)
       == ((old vocabulary).get(token) else 0) + sequence.count(each => each == token)
@@ -89,6 +91,7 @@ fn count_tokens(edit vocabulary: Map<Text, Int>, sequence: [Str]) -> List<TokenI
 
 fn count_token(edit vocabulary: Map<Text, Int>, token: Str, times: Int) -> TokenId {
   claim vocabulary.position(token) == Int(result) and keeps_ids(old vocabulary, vocabulary)
+  claim vocabulary.values().sum() == (old vocabulary).values().sum() + times
   claim every each: Text {
     (vocabulary.get(each) else 0)
       == ((old vocabulary).get(each) else 0) + if each == token { times } else { 0 }
@@ -149,6 +152,10 @@ pub fn Counts.merge(edit self, batch: Counts) fails DifferentWindows {
   claim if fails { identical(self, old self) }
   claim @window == old @window
   claim if succeeds {
+    @exact_total() == (old self).exact_total() + batch.exact_total()
+  }
+
+  claim if succeeds {
     every token: Text {
       @occurrences(token) == (old self).occurrences(token) + batch.occurrences(token)
     }
@@ -173,6 +180,7 @@ pub fn Counts.merge(edit self, batch: Counts) fails DifferentWindows {
 // Returns the id that each of the batch's tokens has in the vocabulary.
 fn merge_tokens(edit vocabulary: Map<Text, Int>, batch: Map<Text, Int>) -> List<TokenId> {
   claim keeps_ids(old vocabulary, vocabulary)
+  claim vocabulary.values().sum() == (old vocabulary).values().sum() + batch.values().sum()
   claim result.size == batch.size
     and every id, new_id in result { vocabulary.position(batch.key_at(id)) == Int(new_id) }
   claim every token: Text {
@@ -184,6 +192,8 @@ fn merge_tokens(edit vocabulary: Map<Text, Int>, batch: Map<Text, Int>) -> List<
   for next in 0..batch.size {
     invariant new_ids.size == next
       and every id, new_id in new_ids { vocabulary.position(batch.key_at(id)) == Int(new_id) }
+    invariant vocabulary.values().sum()
+      == (old vocabulary).values().sum() + batch.values()[..next].sum()
     invariant every token: Text {
       (vocabulary.get(token) else 0)
         == ((old vocabulary).get(token) else 0) + count_before(batch, token, next)
@@ -227,7 +237,11 @@ pub fn Counts.tokens(self) -> List<Text> { @vocabulary.keys().sorted() }
 pub fn Counts.occurrences(self, token: Str) -> Int { @vocabulary.get(token) else 0 }
 
 // The combined length of all the sequences.
-pub fn Counts.total_occurrences(self) -> Int { @vocabulary.values().sum() }
+pub fn Counts.total_occurrences(self) -> Int {
+  claim result == @exact_total()
+
+  @vocabulary.values().sum()
+}
 
 // How many times the token was observed in the context.
 pub fn Counts.times_in(self, token: Str, context: Context) -> Int {
@@ -261,6 +275,9 @@ internal fn Pair.facing(self, side: Side) -> (TokenId, ContextKey) {
 }
 
 // The rest of this file is only for the claims and their proofs.
+
+// What total_occurrences returns, in a form that can't overflow.
+pub spec fn Counts.exact_total(self) -> Int { @vocabulary.values().sum() }
 
 internal spec fn ContextKey.paired_with(self, token: TokenId) -> Pair {
   match @side {

@@ -17,7 +17,8 @@ pub fn batches_give_the_same_totals(earlier: Counts, batch: [Sequence]) -> Proof
   merged.merge(apart)
 
   proof_only(
-    (every token: Text { merged.occurrences(token) == together.occurrences(token) })
+    merged.exact_total() == together.exact_total()
+      and (every token: Text { merged.occurrences(token) == together.occurrences(token) })
       and every first: Text, second: Text,
     distance: Distance {
       merged.times_followed(first, second, distance)
@@ -67,6 +68,7 @@ fn add_all(edit counts: Counts, sequences: [Sequence]) {
 
 spec fn gained(sequences: [Sequence], before: Counts, after: Counts) -> Bool {
   after.window == before.window
+    and after.exact_total() == before.exact_total() + sequences.sum(sequence => sequence.size)
     and (every token: Text {
       after.occurrences(token)
         == before.occurrences(token)
