@@ -27,6 +27,10 @@ pub fn Thesaurus.companions(
     }
   }
 
+  claim if succeeds {
+    every each in result { is_justified(each.contexts.size, max_contexts) }
+  }
+
   var found = List<Companion>()
   for neighbor, meetings in @associations(token).group_by(each => each.context.neighbor) {
     prove @met_in(token, neighbor, meetings)
@@ -41,7 +45,7 @@ pub fn Thesaurus.companions(
 }
 
 fn companion(token: Str, meetings: [Association], max_contexts: Limit) -> Companion {
-  claim result.token == token
+  claim result.token == token and result.contexts.size == min(meetings.size, max_contexts)
   claim every cited in result.contexts {
     any each in meetings { identical(each, cited) }
   }

@@ -279,6 +279,19 @@ internal fn Pair.facing(self, side: Side) -> (TokenId, ContextKey) {
 // What total_occurrences returns, in a form that can't overflow.
 pub spec fn Counts.exact_total(self) -> Int { @vocabulary.values().sum() }
 
+// How many times the token had any neighbor at all on that side, at that distance.
+pub spec fn Counts.neighbors_at(self, token: Str, side: Side, distance: Distance) -> Int {
+  @vocabulary.keys().sum(neighbor => @times_in(token, Context { side, distance, neighbor }))
+}
+
+// The neighbor has a greater share of that place beside the token than it has of all the other
+// occurrences.
+pub spec fn Counts.beats_chance(self, token: Str, context: Context) -> Bool {
+  places = @neighbors_at(token, context.side, context.distance)
+  others_like_neighbor = @occurrences(context.neighbor) - Int(context.neighbor == token)
+  @times_in(token, context) * (@exact_total() - 1) > places * others_like_neighbor
+}
+
 internal spec fn ContextKey.paired_with(self, token: TokenId) -> Pair {
   match @side {
     :before => Pair { first: @neighbor, second: token, distance: @distance }
@@ -323,7 +336,7 @@ spec fn gained_pairs_of(
 }
 
 // The key's count, if it's among the first `end` entries.
-spec fn count_before<K: Key>(counts: Map<K, Int>, key: read K, end: Int) -> Int {
+internal spec fn count_before<K: Key>(counts: Map<K, Int>, key: read K, end: Int) -> Int {
   if counts.position(key) is some(at) and at < end { counts.value_at(at) } else { 0 }
 }
 

@@ -174,11 +174,11 @@ pub spec fn Thesaurus.reports_first(self, lack: LacksEvidence, tokens: [Str]) ->
   }
 }
 
-// Each context that's cited was observed with all the tokens that are said to share it, and with
-// the odd one as often as is said.
+// Each context that's cited is associated with all the tokens that are said to share it, and was
+// observed with the odd one as often as is said.
 pub spec fn Thesaurus.sets_apart(self, odd: Str, contexts: [Contrast]) -> Bool {
   every cited in contexts {
     cited.outlier_times == @counts.times_in(odd, cited.context)
-      and every token in cited.shared_by { @counts.times_in(token, cited.context) >= 1 }
+      and every token in cited.shared_by { @is_associated(token, cited.context) }
   }
 }

@@ -1,5 +1,5 @@
 // Turns counts into sparse profiles, which keep only what occurs more often than chance.
-import ./counting { ContextKey, Counts, Distance, Side, TokenId }
+import ./counting { Context, ContextKey, Counts, Distance, Pair, Side, TokenId, count_before }
 
 pub type Threshold = Int where it >= 1
 
@@ -63,6 +63,8 @@ fn entries_above_chance(counts: Counts, options: Options) -> List<List<Entry>> {
       }
 
       if chance.strength(times) is some(strength) {
+        prove counts.times_in(counts.token(token), counts.context(key)) == times
+        prove counts.beats_chance(counts.token(token), counts.context(key))
         kept[token].push(Entry { key, evidence: Evidence { times, strength } })
       }
     }
@@ -73,12 +75,41 @@ fn entries_above_chance(counts: Counts, options: Options) -> List<List<Entry>> {
 
 // How often each slot held any neighbor. Near the ends of a sequence, some of them hold none.
 fn filled_slots(counts: Counts) -> Map<Slot, Int> {
+  claim every slot: Slot {
+    slot.token >= counts.vocabulary.size
+      or (result.get(slot) else 0)
+        == counts.neighbors_at(counts.token(slot.token), slot.side, slot.distance)
+  }
+
   var slots = Map<Slot, Int>()
-  for pair, times in counts.pairs {
-    for side in Side.all {
-      (token, _) = pair.facing(side)
-      slots.get_or_insert(Slot { side, token, distance: pair.distance }, 0) += times
+  for next in 0..counts.pairs.size {
+    invariant every slot: Slot { (slots.get(slot) else 0) == slot.filled_by(counts, next) }
+
+    pair = counts.pairs.key_at(next)
+    times = counts.pairs.value_at(next)
+    slots.get_or_insert(
+      Slot { side: :before, token: pair.second, distance: pair.distance },
+      0,
+    ) += times
+    slots.get_or_insert(
+      Slot { side: :after, token: pair.first, distance: pair.distance },
+      0,
+    ) += times
+    prove every slot: Slot {
+      slot.filled_by(counts, next + 1)
+        == slot.filled_by(counts, next) + if slot.holds(pair) { times } else { 0 }
+    } by {
+      one_more_pair(slot, counts, next)
     }
+  }
+
+  prove every slot: Slot {
+    if slot.token < counts.vocabulary.size {
+      slot.filled_by(counts, counts.pairs.size)
+        == counts.neighbors_at(counts.token(slot.token), slot.side, slot.distance)
+    }
+  } by {
+    all_pairs(slot, counts)
   }
 
   slots
@@ -132,6 +163,8 @@ internal fn Profile.normalize(self, other: Profile, product: F64) -> F64 {
 
 // The cosine of the two profiles, or 0 if they share nothing.
 internal fn Profile.similarity(self, other: Profile) -> F64 {
+  claim @overlaps(other) or result == 0.0
+
   var product = 0.0
   for key, evidence in @contexts {
     if other.contexts.get(key) is some(theirs) { product += evidence.strength * theirs.strength }
@@ -140,9 +173,10 @@ internal fn Profile.similarity(self, other: Profile) -> F64 {
   if product == 0.0 { 0.0 } else { @normalize(other, product) }
 }
 
-// The rest of this file is only for the claims.
+// The rest of this file is only for the claims and their proofs.
 
-// The token has enough evidence, and was counted in the context that many times.
+// The token has enough evidence, and was counted in the context that many times, which is often
+// enough to keep.
 spec fn is_counted(
   token: TokenId,
   key: ContextKey,
@@ -150,9 +184,16 @@ spec fn is_counted(
   counts: Counts,
   options: Options,
 ) -> Bool {
-  times >= 1
+  token < counts.vocabulary.size
+    and key.neighbor < counts.vocabulary.size
+    and times >= options.min_times_in_context
     and counts.pairs.get(key.paired_with(token)) == times
     and counts.vocabulary.value_at(token) >= options.min_occurrences
+    and counts.beats_chance(counts.vocabulary.keys()[token], Context {
+      side: key.side,
+      distance: key.distance,
+      neighbor: counts.vocabulary.keys()[key.neighbor],
+    })
 }
 
 internal spec fn Profile.was_observed(
@@ -164,10 +205,62 @@ internal spec fn Profile.was_observed(
   every key, evidence in @contexts { is_counted(token, key, evidence.times, counts, options) }
 }
 
+internal spec fn Profile.overlaps(self, other: Profile) -> Bool {
+  any key, _ in @contexts { other.contexts.has(key) }
+}
+
 spec fn were_observed(kept: [List<Entry>], counts: Counts, options: Options) -> Bool {
   every token: TokenId {
     token >= kept.size or every entry in kept[token] {
       is_counted(token, entry.key, entry.evidence.times, counts, options)
     }
   }
+}
+
+spec fn Slot.holds(self, pair: Pair) -> Bool {
+  @distance == pair.distance and @token == if @side is :before { pair.second } else { pair.first }
+}
+
+// How often the slot held this neighbor, according to the first `end` of the counted pairs.
+spec fn Slot.filled_with(self, neighbor: Str, counts: Counts, end: Int) -> Int {
+  id = counts.id_of(neighbor) else return 0
+  key = ContextKey { side: @side, neighbor: id, distance: @distance }
+  count_before(counts.pairs, key.paired_with(@token), end)
+}
+
+spec fn Slot.filled_by(self, counts: Counts, end: Int) -> Int {
+  claim if end == 0 { result == 0 }
+
+  counts.vocabulary.keys().sum(neighbor => @filled_with(neighbor, counts, end))
+}
+
+proof fn one_more_pair(slot: Slot, counts: Counts, next: Int) {
+  require 0 <= next < counts.pairs.size
+  claim slot.filled_by(counts, next + 1)
+    == slot.filled_by(counts, next)
+      + if slot.holds(counts.pairs.key_at(next)) { counts.pairs.value_at(next) } else { 0 }
+
+  pair = counts.pairs.key_at(next)
+  sum_differs_at(
+    counts.vocabulary.keys(),
+    if slot.side is :before { pair.first } else { pair.second },
+    neighbor => slot.filled_with(neighbor, counts, next),
+    neighbor => slot.filled_with(neighbor, counts, next + 1),
+  )
+}
+
+proof fn all_pairs(slot: Slot, counts: Counts) {
+  require slot.token < counts.vocabulary.size
+  claim slot.filled_by(counts, counts.pairs.size)
+    == counts.neighbors_at(counts.token(slot.token), slot.side, slot.distance)
+
+  sum_same(
+    counts.vocabulary.keys(),
+    neighbor => slot.filled_with(neighbor, counts, counts.pairs.size),
+    neighbor => counts.times_in(counts.token(slot.token), Context {
+      side: slot.side,
+      distance: slot.distance,
+      neighbor,
+    }),
+  )
 }

@@ -43,6 +43,12 @@ pub fn Thesaurus.substitutes(
     }
   }
 
+  claim if succeeds {
+    every each in result {
+      each.shared_count >= 1 and is_justified(each.contexts.size, max_contexts)
+    }
+  }
+
   id = @evidenced_id(token)
   @most_similar(id).first_items(limit).map(other => @substitute(id, other, max_contexts))
 }
@@ -59,13 +65,25 @@ pub fn Thesaurus.compare(self, first: Str, second: Str, max_contexts: Limit = 5)
     result.token == second and @both_seen_in(first, second, result.contexts)
   }
 
+  // A pair that's said to be at all alike has a context to show for it.
+  claim if succeeds and result.similarity != 0.0 {
+    is_justified(result.contexts.size, max_contexts)
+  }
+
+  claim if succeeds {
+    result.contexts.size == min(result.shared_count, max_contexts)
+  }
+
   @substitute(@evidenced_id(first), @evidenced_id(second), max_contexts)
 }
 
 // Ranks all the other tokens that share a context with this one.
 fn Thesaurus.most_similar(self, id: TokenId) -> List<TokenId> {
   claim every other in result {
-    other != id and other < @profiles.size and @has_evidence(@counts.token(other))
+    other != id
+      and other < @profiles.size
+      and @has_evidence(@counts.token(other))
+      and @profiles[id].overlaps(@profiles[other])
   }
 
   profile = @profiles[id]
@@ -87,6 +105,9 @@ fn Thesaurus.most_similar(self, id: TokenId) -> List<TokenId> {
 fn Thesaurus.substitute(self, id: TokenId, other_id: TokenId, max_contexts: Limit) -> Substitute {
   claim result.token == @counts.token(other_id)
     and @both_seen_in(@counts.token(id), result.token, result.contexts)
+  claim result.contexts.size == min(result.shared_count, max_contexts)
+  claim (result.shared_count >= 1) == @profiles[id].overlaps(@profiles[other_id])
+  claim result.shared_count >= 1 or result.similarity == 0.0
 
   profile = @profiles[id]
   other = @profiles[other_id]

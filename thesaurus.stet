@@ -102,7 +102,21 @@ pub spec fn Thesaurus.reports(self, lack: LacksEvidence, token: Str) -> Bool {
     and lack.occurrences < lack.needed
 }
 
-// The token was counted in this context, exactly as often as the evidence says.
+// The token had this context as often as the options ask, and more often than chance.
+pub spec fn Thesaurus.is_associated(self, token: Str, context: Context) -> Bool {
+  @counts.times_in(token, context) >= @options.min_times_in_context
+    and @counts.beats_chance(token, context)
+}
+
+// The token was counted in this context exactly as often as the evidence says, and that's often
+// enough for an answer to rest on.
 pub spec fn Thesaurus.observed(self, token: Str, context: Context, evidence: Evidence) -> Bool {
-  evidence.times >= 1 and @counts.times_in(token, context) == evidence.times
+  evidence.times >= 1
+    and @counts.times_in(token, context) == evidence.times
+    and @is_associated(token, context)
+}
+
+// An answer cites at least one context unless none were asked for, and never too many.
+pub spec fn is_justified(cited: Int, max_contexts: Limit) -> Bool {
+  min(1, max_contexts) <= cited <= max_contexts
 }

@@ -69,3 +69,19 @@ fn check_associations(corpus: Corpus, token: Str) {
     expect each.evidence.strength > 0.0 and is_close(each.evidence.strength, expected[each.context])
   }
 }
+
+test "no answer rests on a context that's seen exactly as often as chance" {
+  // Half of what follows a or b is x, and so are 30 of the 60 other occurrences.
+  common: List<Text> = ["a x", "a p", "b x", "b q", "x", "x", "x", "x"]
+  tied = thesaurus_of(common, ["y"])
+  expect tied.associations("a").map(each => each.context) == [after("p")]
+  expect tied.companions("a").map(each => each.token) == ["p"]
+  expect tied.substitutes("a").is_empty() and tied.compare("a", "b").similarity == 0.0
+  expect tied.odd_one_out(["a", "b", "p"]) == :tie(["a", "b", "p"])
+
+  // With one more occurrence of something else, it's just above chance.
+  above = thesaurus_of(common, ["y", "y"])
+  expect above.companions("a").map(each => each.token) == ["p", "x"]
+  expect above.substitutes("a").map(each => each.token) == ["b"]
+  expect above.odd_one_out(["a", "b", "p"]) is :odd(odd) and odd.token == "p"
+}
