@@ -48,8 +48,18 @@ pub fn Thesaurus.odd_one_out(self, tokens: [Str], max_contexts: Limit = 5) -> Ve
     fails LacksEvidence | TooFewTokens {
   claim (fails LacksEvidence) == any token in tokens { not @has_evidence(token) }
   claim if fails LacksEvidence(lack) { @reports_first(lack, tokens) }
+  claim if every token in tokens { @has_evidence(token) } {
+    succeeds == has_three_different(tokens)
+  }
+
   claim if succeeds and result is :odd(outlier) {
     tokens.has(outlier.token) and @sets_apart(outlier.token, outlier.contexts)
+  }
+
+  claim if succeeds and result is :odd(outlier) {
+    is_justified(outlier.contexts.size, max_contexts) and every cited in outlier.contexts {
+      every token in cited.shared_by { tokens.has(token) }
+    }
   }
 
   claim if succeeds and result is :tie(tied) {
@@ -58,6 +68,10 @@ pub fn Thesaurus.odd_one_out(self, tokens: [Str], max_contexts: Limit = 5) -> Ve
 
   ids = @distinct_ids(tokens)
   if ids.size < min_list_size { fail TooFewTokens { count: ids.size } }
+  prove tokens.has(@counts.token(ids[0]))
+    and tokens.has(@counts.token(ids[1]))
+    and tokens.has(@counts.token(ids[2]))
+  prove has_three_different(tokens)
 
   least_alike = @least_alike(ids)
   [odd] = least_alike else return :tie(@spellings(least_alike))
@@ -72,8 +86,14 @@ fn Thesaurus.distinct_ids(self, tokens: [Str]) -> List<TokenId> {
     every id in result { id < @profiles.size and tokens.has(@counts.token(id)) }
   }
 
+  claim if succeeds {
+    result.all_distinct(id => id)
+      and every token in tokens { @counts.id_of(token) is some(id) and result.has(id) }
+  }
+
   var ids = Set<TokenId>()
-  for token in tokens {
+  for at, token in tokens {
+    invariant every done in 0..at { @counts.id_of(tokens[done]) is some(id) and ids.has(id) }
     invariant every id in ids { id < @profiles.size and tokens.has(@counts.token(id)) }
 
     ids.add(@evidenced_id(token))
@@ -84,6 +104,7 @@ fn Thesaurus.distinct_ids(self, tokens: [Str]) -> List<TokenId> {
 
 // The tokens with the lowest mean similarity to the rest.
 fn Thesaurus.least_alike(self, ids: [TokenId]) -> List<TokenId> {
+  proved require ids.all_distinct(id => id)
   claim every id in result { ids.has(id) }
 
   pools = @pools(ids)
@@ -102,14 +123,17 @@ fn Thesaurus.least_alike(self, ids: [TokenId]) -> List<TokenId> {
 }
 
 fn Thesaurus.outlier(self, odd: TokenId, others: [TokenId], max_contexts: Limit) -> Outlier {
+  proved require others.all_distinct(id => id) and not others.has(odd)
   claim result.token == @counts.token(odd) and @sets_apart(result.token, result.contexts)
+  claim is_justified(result.contexts.size, max_contexts)
+    and @are_shared_among(others, result.contexts)
 
   token = @counts.token(odd)
   profile = @profiles[odd]
   pair_count = F64(others.size) * F64(others.size - 1) / 2.0
   var similarity = 0.0, others_similarity = 0.0, contexts = List<Contrast>()
   for key, pool in @pools(others) {
-    invariant @sets_apart(token, contexts)
+    invariant @sets_apart(token, contexts) and @are_shared_among(others, contexts)
 
     weight = if profile.contexts.get(key) is some(evidence) {
       profile.weight(evidence)
@@ -121,7 +145,7 @@ fn Thesaurus.outlier(self, odd: TokenId, others: [TokenId], max_contexts: Limit)
     among_others = pool.pair_products / pair_count
     similarity += with_odd
     others_similarity += among_others
-    if among_others > with_odd * (1.0 + tie_margin) {
+    if pool.members.size >= 2 and among_others > with_odd * (1.0 + tie_margin) {
       context = @counts.context(key)
       contexts.push(Contrast {
         outlier_times: @counts.times_in(token, context),
@@ -131,6 +155,10 @@ fn Thesaurus.outlier(self, odd: TokenId, others: [TokenId], max_contexts: Limit)
       })
     }
   }
+
+  // The odd one is over tie_margin below the others, so some context has to favor them by that
+  // share. That's an argument about floats, which is checked here and not proved.
+  if contexts.is_empty() { panic("some context sets the odd one apart") }
 
   contexts.sort_by(
     each => (
@@ -147,14 +175,24 @@ fn Thesaurus.outlier(self, odd: TokenId, others: [TokenId], max_contexts: Limit)
 }
 
 fn Thesaurus.pools(self, ids: [TokenId]) -> Map<ContextKey, Pool> {
+  proved require ids.all_distinct(id => id)
   claim every key, pool in result {
     every id in pool.members { id < @profiles.size and @profiles[id].contexts.has(key) }
   }
 
+  claim every _, pool in result { pool.is_drawn_from(ids) }
+
   var pools = Map<ContextKey, Pool>()
-  for id in ids {
-    for key, evidence in @profiles[id].contexts {
-      weight = @profiles[id].weight(evidence)
+  for at, id in ids {
+    invariant every _, pool in pools { pool.is_drawn_from(ids[..at]) }
+
+    profile = @profiles[id]
+    for key, evidence in profile.contexts {
+      invariant every each, pool in pools {
+        pool.is_drawn_from(ids[..at + 1]) and not (_rest.has(each) and pool.members.has(id))
+      }
+
+      weight = profile.weight(evidence)
       edit pool = pools.get_or_insert(key, Pool {})
       pool.members.push(id)
       pool.pair_products += weight * pool.weight
@@ -174,11 +212,27 @@ pub spec fn Thesaurus.reports_first(self, lack: LacksEvidence, tokens: [Str]) ->
   }
 }
 
-// Each context that's cited is associated with all the tokens that are said to share it, and was
-// observed with the odd one as often as is said.
+// Each context that's cited is said to be shared by at least two other tokens, and is associated
+// with all of them. It was observed with the odd one as often as is said.
 pub spec fn Thesaurus.sets_apart(self, odd: Str, contexts: [Contrast]) -> Bool {
   every cited in contexts {
     cited.outlier_times == @counts.times_in(odd, cited.context)
-      and every token in cited.shared_by { @is_associated(token, cited.context) }
+      and cited.shared_by.size >= 2
+      and cited.shared_by.all_distinct(token => token)
+      and every token in cited.shared_by { token != odd and @is_associated(token, cited.context) }
   }
+}
+
+pub spec fn has_three_different(tokens: [Str]) -> Bool {
+  any a in tokens, b in tokens, c in tokens { a != b and a != c and b != c }
+}
+
+spec fn Thesaurus.are_shared_among(self, ids: [TokenId], contexts: [Contrast]) -> Bool {
+  every cited in contexts {
+    every token in cited.shared_by { @counts.id_of(token) is some(id) and ids.has(id) }
+  }
+}
+
+spec fn Pool.is_drawn_from(self, ids: [TokenId]) -> Bool {
+  @members.all_distinct(id => id) and every id in @members { ids.has(id) }
 }
