@@ -31,11 +31,13 @@ data Entry { key: ContextKey, evidence: Evidence }
 internal fn build(counts: Counts, options: Options) -> List<Profile> {
   claim result.size == counts.vocabulary.size
   claim every id, profile in result { profile.was_observed(TokenId(id), counts, options) }
+  claim every id, profile in result { profile.is_complete(TokenId(id), counts, options) }
 
   var built = List<Profile>()
   for at, entries in entries_above_chance(counts, options) {
     invariant built.size == at
       and every id, profile in built { profile.was_observed(TokenId(id), counts, options) }
+    invariant every id, profile in built { profile.is_complete(TokenId(id), counts, options) }
 
     built.push(Profile(entries, counts))
   }
@@ -45,13 +47,25 @@ internal fn build(counts: Counts, options: Options) -> List<Profile> {
 
 fn entries_above_chance(counts: Counts, options: Options) -> List<List<Entry>> {
   claim result.size == counts.vocabulary.size and were_observed(result, counts, options)
+  claim misses_none(result, counts.pairs.size, counts, options)
 
   slots = filled_slots(counts)
   total = counts.total_occurrences()
   var kept = List.filled(counts.vocabulary.size, List<Entry>())
-  for pair, times in counts.pairs {
+  for next in 0..counts.pairs.size {
+    invariant kept.size == counts.vocabulary.size and misses_none(kept, next, counts, options)
+
+    pair = counts.pairs.key_at(next)
+    times = counts.pairs.value_at(next)
     if times < options.min_times_in_context { continue }
-    for side in Side.all {
+    for at, side in Side.all {
+      invariant kept.size == counts.vocabulary.size and misses_none(kept, next, counts, options)
+      invariant every token: TokenId, key: ContextKey {
+        if key.paired_with(token) == pair and Int(key.side) < at {
+          is_kept_if_due(kept, token, key, counts, options)
+        }
+      }
+
       (token, key) = pair.facing(side)
       if counts.vocabulary.value_at(token) < options.min_occurrences { continue }
 
@@ -134,6 +148,8 @@ fn Profile.new(entries: [Entry], counts: Counts) -> Profile {
     any entry in entries { entry.key == key and entry.evidence.times == evidence.times }
   }
 
+  claim every entry in entries { result.contexts.has(entry.key) }
+
   var contexts = Map<ContextKey, Evidence>(), squared_length = 0.0
   in_order = entries.sorted_by(
     entry => (Int(entry.key.side), entry.key.distance, counts.token(entry.key.neighbor))
@@ -203,6 +219,42 @@ internal spec fn Profile.was_observed(
   options: Options,
 ) -> Bool {
   every key, evidence in @contexts { is_counted(token, key, evidence.times, counts, options) }
+}
+
+// The context belongs in the token's profile.
+spec fn is_due(token: TokenId, key: ContextKey, counts: Counts, options: Options) -> Bool {
+  is_counted(token, key, counts.pairs.get(key.paired_with(token)) else 0, counts, options)
+}
+
+internal spec fn Profile.is_complete(
+  self,
+  token: TokenId,
+  counts: Counts,
+  options: Options,
+) -> Bool {
+  every key: ContextKey {
+    if is_due(token, key, counts, options) { @contexts.has(key) }
+  }
+}
+
+spec fn is_kept_if_due(
+  kept: [List<Entry>],
+  token: TokenId,
+  key: ContextKey,
+  counts: Counts,
+  options: Options,
+) -> Bool {
+  not is_due(token, key, counts, options)
+    or (token < kept.size and any entry in kept[token] { entry.key == key })
+}
+
+// Whatever is due from the first `end` of the counted pairs has been kept.
+spec fn misses_none(kept: [List<Entry>], end: Int, counts: Counts, options: Options) -> Bool {
+  every token: TokenId, key: ContextKey {
+    if counts.pairs.position(key.paired_with(token)) is some(at) and at < end {
+      is_kept_if_due(kept, token, key, counts, options)
+    }
+  }
 }
 
 internal spec fn Profile.overlaps(self, other: Profile) -> Bool {

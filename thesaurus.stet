@@ -32,6 +32,7 @@ pub type Thesaurus {
 }
   claim @profiles.size == @counts.vocabulary.size
   claim every id, profile in @profiles { profile.was_observed(TokenId(id), @counts, @options) }
+  claim every id, profile in @profiles { profile.is_complete(TokenId(id), @counts, @options) }
   claim are_holders(@holders, @profiles)
 
 // The token was seen too rarely, or never, so nothing is said about it.
@@ -71,11 +72,27 @@ pub fn Thesaurus.associations(self, token: Str) -> List<Association> fails Lacks
     every each in result { @observed(token, each.context, each.evidence) }
   }
 
+  claim if succeeds {
+    every context: Context {
+      if @is_associated(token, context) {
+        any each in result { each.context == context }
+      }
+    }
+  }
+
   id = @evidenced_id(token)
   var found = @profiles[id].contexts.map((key, evidence) => Association {
     context: @counts.context(key),
     evidence,
   })
+
+  prove every context: Context {
+    if @is_associated(token, context) {
+      any each in found { each.context == context }
+    }
+  } by {
+    profile_has_association(self, id, context)
+  }
 
   found.sort_by(each => -each.evidence.strength)
   found
@@ -119,4 +136,16 @@ pub spec fn Thesaurus.observed(self, token: Str, context: Context, evidence: Evi
 // An answer cites at least one context unless none were asked for, and never too many.
 pub spec fn is_justified(cited: Int, max_contexts: Limit) -> Bool {
   min(1, max_contexts) <= cited <= max_contexts
+}
+
+proof fn profile_has_association(book: Thesaurus, id: TokenId, context: Context) {
+  require id < book.profiles.size
+  require book.has_evidence(book.counts.token(id)),
+    book.is_associated(book.counts.token(id), context)
+  claim book.counts.id_of(context.neighbor) is some(neighbor)
+    and book.profiles[id].contexts.has(ContextKey {
+      side: context.side,
+      neighbor,
+      distance: context.distance,
+    })
 }
