@@ -31,8 +31,32 @@ pub fn Thesaurus.companions(
     every each in result { is_justified(each.contexts.size, max_contexts) }
   }
 
+  // Only the limit can leave a companion out.
+  claim if succeeds {
+    result.size <= limit and result.all_distinct(each => each.token)
+  }
+
+  claim if succeeds and result.size < limit {
+    every context: Context {
+      if @is_associated(token, context)
+          and context.neighbor != token
+          and @has_evidence(context.neighbor) {
+        any each in result { each.token == context.neighbor }
+      }
+    }
+  }
+
   var found = List<Companion>()
-  for neighbor, meetings in @associations(token).group_by(each => each.context.neighbor) {
+  groups = @associations(token).group_by(each => each.context.neighbor)
+  for neighbor, meetings in groups {
+    invariant found.all_distinct(each => each.token)
+      and every each in found { not _rest.has(each.token) }
+    invariant every done, _ in groups {
+      if not _rest.has(done) and done != token and @has_evidence(done) {
+        any each in found { each.token == done }
+      }
+    }
+
     prove @met_in(token, neighbor, meetings)
     if neighbor != token and @has_evidence(neighbor) {
       found.push(companion(neighbor, meetings, max_contexts))
@@ -63,7 +87,7 @@ fn deviance(evidence: Evidence) -> F64 {
   2.0 * F64(evidence.times) * (log_ratio + (-log_ratio).expm1())
 }
 
-// In every context that's cited, the two tokens were observed together.
+// In every context that's cited, the two tokens were observed together more often than chance.
 pub spec fn Thesaurus.met_in(self, token: Str, neighbor: Str, contexts: [Association]) -> Bool {
   every cited in contexts {
     cited.context.neighbor == neighbor and @observed(token, cited.context, cited.evidence)

@@ -49,7 +49,25 @@ pub fn Thesaurus.substitutes(
     }
   }
 
+  // Only the limit can leave a substitute out.
+  claim if succeeds { result.size <= limit }
+  claim if succeeds and result.size < limit {
+    every other: Text {
+      if other != token and @has_evidence(other) and @share_a_context(token, other) {
+        any each in result { each.token == other }
+      }
+    }
+  }
+
   id = @evidenced_id(token)
+  prove every other: Text {
+    if @has_evidence(other) and @share_a_context(token, other) {
+      @counts.id_of(other) is some(other_id) and @profiles[id].overlaps(@profiles[other_id])
+    }
+  } by {
+    profiles_overlap(self, token, other)
+  }
+
   @most_similar(id).first_items(limit).map(other => @substitute(id, other, max_contexts))
 }
 
@@ -74,23 +92,46 @@ pub fn Thesaurus.compare(self, first: Str, second: Str, max_contexts: Limit = 5)
     result.contexts.size == min(result.shared_count, max_contexts)
   }
 
+  claim if succeeds and @share_a_context(first, second) { result.shared_count >= 1 } by {
+    profiles_overlap(self, first, second)
+  }
+
   @substitute(@evidenced_id(first), @evidenced_id(second), max_contexts)
 }
 
 // Ranks all the other tokens that share a context with this one.
 fn Thesaurus.most_similar(self, id: TokenId) -> List<TokenId> {
-  claim every other in result {
-    other != id
-      and other < @profiles.size
-      and @has_evidence(@counts.token(other))
-      and @profiles[id].overlaps(@profiles[other])
+  claim @are_candidates(id, result)
+  claim every other: TokenId {
+    if other != id and other < @profiles.size and @profiles[id].overlaps(@profiles[other]) {
+      result.has(other)
+    }
   }
 
   profile = @profiles[id]
   var products = List.filled(@profiles.size, 0.0), others = List<TokenId>()
   for key, evidence in profile.contexts {
-    for holder in @holders[key] {
+    invariant lists_all_scored(others, products) and products.size == @profiles.size
+    invariant @are_candidates(id, others)
+    invariant every done, _ in profile.contexts {
+      _rest.has(done) or every other: TokenId {
+        if other != id and other < @profiles.size and @profiles[other].contexts.has(done) {
+          others.has(other)
+        }
+      }
+    }
+
+    spec earlier = others
+    holders = @holders[key]
+    for at, holder in holders {
+      invariant lists_all_scored(others, products) and products.size == @profiles.size
+      invariant @are_candidates(id, others)
+      invariant every other in earlier { others.has(other) }
+      invariant every done in 0..at { holders[done].id == id or others.has(holders[done].id) }
+
       if holder.id == id { continue }
+      prove holder.id < @profiles.size and @profiles[holder.id].contexts.has(key)
+      prove @has_evidence(@counts.token(holder.id)) and profile.overlaps(@profiles[holder.id])
       if products[holder.id] == 0.0 { others.push(holder.id) }
       products[holder.id] += evidence.strength * holder.strength
     }
@@ -133,11 +174,18 @@ fn Thesaurus.substitute(self, id: TokenId, other_id: TokenId, max_contexts: Limi
 }
 
 fn index_holders(all: [Profile]) -> Map<ContextKey, List<Holder>> {
-  claim are_holders(result, all)
+  claim are_holders(result, all) and has_all_holders(result, all)
 
   var holders = Map<ContextKey, List<Holder>>()
   for id, profile in all {
+    invariant has_all_holders(holders, all[..id])
+
     for key, evidence in profile.contexts {
+      invariant has_all_holders(holders, all[..id])
+      invariant every done, _ in profile.contexts {
+        _rest.has(done) or is_holder(holders, done, id)
+      }
+
       holders.get_or_insert(key, []).push(Holder { id: TokenId(id), strength: evidence.strength })
     }
   }
@@ -151,7 +199,37 @@ spec fn are_holders(holders: Map<ContextKey, List<Holder>>, all: [Profile]) -> B
   }
 }
 
-// Every context that's cited was observed with both tokens.
+spec fn is_holder(holders: Map<ContextKey, List<Holder>>, key: ContextKey, id: Int) -> Bool {
+  holders.get(key) is some(list) and any holder in list { holder.id == id }
+}
+
+spec fn has_all_holders(holders: Map<ContextKey, List<Holder>>, all: [Profile]) -> Bool {
+  every id, profile in all {
+    every key, _ in profile.contexts { is_holder(holders, key, id) }
+  }
+}
+
+spec fn Thesaurus.are_candidates(self, id: TokenId, others: [TokenId]) -> Bool {
+  every other in others {
+    other != id
+      and id < @profiles.size
+      and other < @profiles.size
+      and @has_evidence(@counts.token(other))
+      and @profiles[id].overlaps(@profiles[other])
+  }
+}
+
+spec fn lists_all_scored(ids: [TokenId], products: [F64]) -> Bool {
+  every id: TokenId { id >= products.size or products[id] == 0.0 or ids.has(id) }
+}
+
+pub spec fn Thesaurus.share_a_context(self, first: Str, second: Str) -> Bool {
+  any context: Context {
+    @is_associated(first, context) and @is_associated(second, context)
+  }
+}
+
+// Every context that's cited was observed with both tokens, more often than chance.
 pub spec fn Thesaurus.both_seen_in(
   self,
   first: Str,
@@ -160,5 +238,23 @@ pub spec fn Thesaurus.both_seen_in(
 ) -> Bool {
   every cited in contexts {
     @observed(first, cited.context, cited.first) and @observed(second, cited.context, cited.second)
+  }
+}
+
+proof fn profiles_overlap(book: Thesaurus, first: Str, second: Str) {
+  require book.has_evidence(first), book.has_evidence(second), book.share_a_context(first, second)
+  claim book.counts.id_of(first) is some(a)
+    and book.counts.id_of(second) is some(b)
+    and book.profiles[a].overlaps(book.profiles[b])
+
+  if book.counts.id_of(first) is some(a) and book.counts.id_of(second) is some(b) {
+    prove every context: Context {
+      if book.is_associated(first, context) and book.is_associated(second, context) {
+        book.profiles[a].overlaps(book.profiles[b])
+      }
+    } by {
+      profile_has_association(book, a, context)
+      profile_has_association(book, b, context)
+    }
   }
 }

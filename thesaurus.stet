@@ -33,7 +33,7 @@ pub type Thesaurus {
   claim @profiles.size == @counts.vocabulary.size
   claim every id, profile in @profiles { profile.was_observed(TokenId(id), @counts, @options) }
   claim every id, profile in @profiles { profile.is_complete(TokenId(id), @counts, @options) }
-  claim are_holders(@holders, @profiles)
+  claim are_holders(@holders, @profiles) and has_all_holders(@holders, @profiles)
 
 // The token was seen too rarely, or never, so nothing is said about it.
 pub data LacksEvidence { token: Text, occurrences: Int, needed: Int }
