@@ -16,6 +16,7 @@
 
 ## Other rules
 - Answers with equal scores are in the order of their tokens' bytes.
+- Contexts of equal weight are in the order of their side (before, then after), their distance and their neighbor's bytes.
 - A token that lacks evidence can still be the neighbor in another token's context.
 - A token that repeats has itself in its profile, but isn't its own companion.
 - If several of a query's tokens lack evidence, the first is reported, even in a list that's also too short.

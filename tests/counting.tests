@@ -77,6 +77,8 @@ test "a batch with another window is refused, and changes nothing" {
   }
 
   expect counts.has_same_totals(counted(split(["a b"]), 2))
+  refusal = DifferentWindows { window: 2, batch_window: 3 }
+  expect "{refusal}" == "can't merge a batch whose window is 3 into counts whose window is 2"
 }
 
 test "totals differ if a window, a token or a pair does" {
@@ -84,4 +86,10 @@ test "totals differ if a window, a token or a pair does" {
   expect not counts.has_same_totals(counted(split(["a b"]), 2))
   other = counted(split(each("b a", "a\nb", "a b\nc", "a b\na").lines()), 1)
   expect not counts.has_same_totals(other) and not other.has_same_totals(counts)
+}
+
+test "totals differ if only the number of times for one pair does" {
+  twice = counted(split(["a b", "a b"]), 1)
+  once = counted(split(["a b", "a", "b"]), 1)
+  expect not twice.has_same_totals(once) and not once.has_same_totals(twice)
 }

@@ -81,6 +81,8 @@ test "a list needs three different tokens" {
   book = thesaurus_of(cafe)
   expect book.odd_one_out([]) fails TooFewTokens { count: 0 }
   expect book.odd_one_out(["tea", "floor", "tea"]) fails TooFewTokens { count: 2 }
+  refusal = TooFewTokens { count: 2 }
+  expect "{refusal}" == "an odd one out needs 3 different tokens, and the list has 2"
 }
 
 test "the odd one out matches the model" (sample: Sample) {

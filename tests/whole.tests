@@ -1,7 +1,9 @@
 // Tests of all the answers together.
 import random
 import thesaurus { Counts, Thesaurus }
-import ./samples { Corpus, Sample, counted, everything, wide_corpus }
+import ./samples {
+  Corpus, Sample, after, before, counted, everything, is_close, thesaurus_of, wide_corpus,
+}
 
 test "other batches, in another order, give the same answers to the last bit" (sample: Sample) {
   check_batches(sample.corpus())
@@ -25,6 +27,53 @@ fn check_batches(corpus: Corpus) {
 
   if tokens.size >= 3 {
     expect batched.odd_one_out(tokens) == whole.odd_one_out(tokens)
+  }
+}
+
+test "contexts of equal weight are in the order of their side, distance and bytes" {
+  lines: List<Text> = ["x z tea t r", "w y tea s q", "x z chai t r", "w y chai s q", "ping"]
+  book = thesaurus_of(lines)
+  in_order = [
+    before("y"),
+    before("z"),
+    before("w", 2),
+    before("x", 2),
+    after("s"),
+    after("t"),
+    after("q", 2),
+    after("r", 2),
+  ]
+  expect book.associations("tea").map(each => each.context) == in_order
+  expect book.compare("tea", "chai", everything).contexts.map(cited => cited.context) == in_order
+}
+
+test "an odd one out's contexts of equal weight are in that order too, whoever shares them" {
+  var lines: List<Text> = ["ping"], list: List<Text> = ["ping"]
+  for number in 0..2 {
+    lines.append([
+      "a{number} w p{number}",
+      "x q{number} b{number}",
+      "r{number} z c{number}",
+      "s{number} y d{number}",
+    ])
+    list.append(["a{number}", "b{number}", "c{number}", "d{number}"])
+  }
+
+  :odd(outlier) = thesaurus_of(lines).odd_one_out(list) else panic("expected no tie")
+  expect outlier.contexts.map(cited => cited.context)
+    == [before("y"), before("z"), before("x", 2), after("w")]
+}
+
+test "rounding never takes a similarity past 1" {
+  var lines: List<Text> = ["ping"], rare = List<Text>()
+  for number in 0..each(1..8) { lines.append(["a x{number}", "b x{number}"]) }
+
+  // These weaken all of b's contexts alike, so the two profiles stay in proportion.
+  for number in 0..each(0..8) { rare.push("b once{number}") }
+  book = thesaurus_of(lines, rare)
+  :odd(outlier) = book.odd_one_out(["a", "b", "ping"]) else panic("expected no tie")
+  for similarity in [book.compare("a", "b").similarity, outlier.others_similarity] {
+    expect is_close(similarity, 1.0) and similarity <= 1.0
   }
 }
 
