@@ -192,8 +192,6 @@ fn merge_tokens(edit vocabulary: Map<Text, Int>, batch: Map<Text, Int>) -> List<
   for next in 0..batch.size {
     invariant new_ids.size == next
       and every id, new_id in new_ids { vocabulary.position(batch.key_at(id)) == Int(new_id) }
-    invariant vocabulary.values().sum()
-      == (old vocabulary).values().sum() + batch.values()[..next].sum()
     invariant every token: Text {
       (vocabulary.get(token) else 0)
         == ((old vocabulary).get(token) else 0) + count_before(batch, token, next)

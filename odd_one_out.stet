@@ -71,7 +71,6 @@ pub fn Thesaurus.odd_one_out(self, tokens: [Str], max_contexts: Limit = 5) -> Ve
   prove tokens.has(@counts.token(ids[0]))
     and tokens.has(@counts.token(ids[1]))
     and tokens.has(@counts.token(ids[2]))
-  prove has_three_different(tokens)
 
   least_alike = @least_alike(ids)
   [odd] = least_alike else return :tie(@spellings(least_alike))

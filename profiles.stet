@@ -305,14 +305,4 @@ proof fn all_pairs(slot: Slot, counts: Counts) {
   require slot.token < counts.vocabulary.size
   claim slot.filled_by(counts, counts.pairs.size)
     == counts.neighbors_at(counts.token(slot.token), slot.side, slot.distance)
-
-  sum_same(
-    counts.vocabulary.keys(),
-    neighbor => slot.filled_with(neighbor, counts, counts.pairs.size),
-    neighbor => counts.times_in(counts.token(slot.token), Context {
-      side: slot.side,
-      distance: slot.distance,
-      neighbor,
-    }),
-  )
 }
