@@ -90,14 +90,27 @@ Those ten million tokens, 100,000 of them different, took 4 s and 700 MB to coun
 ## What's proved
 
 These hold for every call that returns.
-- Adding a sequence adds exactly its own tokens, and its own pairs within the window. Two tokens that never share a sequence are never neighbors.
-- Merging adds up the totals for every token and pair, so counting in batches gives the same ones (proved.stet). A merge is refused exactly when the windows differ, and then changes nothing.
-- Every context cited for a substitute or a comparison was counted with both tokens, and every one cited for a companion is a place where the two met. Each was seen at least once, and exactly as often as is cited.
-- The odd one out is from your list. Each context cited for it was counted with every token that's said to share it.
-- A query fails with `LacksEvidence` exactly when `has_evidence` is false of a token that you gave it. No such token is offered as a substitute or a companion, and nor is the token itself.
+- **Counting.** Adding a sequence adds exactly its own tokens, its length, and its own pairs within the window. Two tokens that never share a sequence are never neighbors.
+- **Batches.** Merging adds up the totals for every token and pair, and the grand total, so counting in batches gives the same ones (proved.stet). A merge is refused exactly when the windows differ, and then changes nothing.
+- **Rare tokens.** A token has evidence exactly when you supplied it at least `min_occurrences` times. A query fails with `LacksEvidence` exactly when one of its tokens has none, and reports the first, with its true count. No such token is offered as a substitute or a companion, and nor is the token that you asked about.
+- **Chance.** `associations` lists exactly the contexts that the token had more often than chance, and at least `min_times_in_context` times. Chance is worked out from the counts above, in whole numbers (`Counts.beats_chance`).
+- **What's cited.** Every context cited for a substitute or a comparison is such an association of both tokens. Every one cited for a companion is an association of your token, with the companion as its neighbor. Each was seen exactly as often as is cited.
+- **Something is cited.** Unless `max_contexts` is 0, every substitute and companion cites a context, and so does every comparison whose similarity isn't 0. No answer cites more than `max_contexts`.
+- **Nothing is missed.** A list of substitutes or companions is never longer than `limit`. If it's shorter, it has every other token with evidence that qualifies: for substitutes, by sharing an association with yours, and for companions, by being the neighbor in one.
+- **The odd one out.** A list whose tokens have evidence gets a verdict exactly when three of them are different, and the verdict names only tokens from the list. Each context that's cited is said to be shared by at least two of the others, and is an association of them all.
+
+## What's checked on every call
+
+- That an odd one out has a context to cite. This depends on sums of floats, so the call would panic sooner than return one that has none. No input is known to cause that.
+- Indexes and sums, so a total past the largest Int would panic.
 
 ## What's only tested
 
-Generated inputs are compared with a slow, plain model (tests/model.tests) for the threshold in `has_evidence`, which contexts beat chance, all scores and rankings, that no answer is missed, and that each answer cites something. Only the last step of beating chance, which compares whole numbers, is proved. Other tests check that batches give the same answers to the last bit, find families that were planted in a noisy catalog, and run a million tokens.
+The proofs stop at floats. So these are compared with a slow, plain model (tests/model.tests), on generated sequences of five tokens and on a catalog of nearly 400:
+- All strengths, similarities, scores and contributions, and so that only associations go into them.
+- All rankings, and so which answers and contexts a limit keeps.
+- Which token is the odd one out, and when there's a tie.
 
-Indexes and sums are checked at run time, so a total past the largest Int would panic.
+Those tests also cover `shared_count`, `is_also_companion`, that no substitute is listed twice, and that an answer with no limit cites all its contexts.
+
+Other tests cover the defaults, which side is called `before`, `tokens`, `has_same_totals`, the order of ties and both sides of the margin for one. They also check that batches give the same answers to the last bit, find families that were planted in a noisy catalog, and run a million tokens.
