@@ -97,7 +97,7 @@ These hold for every call that returns.
 - **What's cited.** Every context cited for a substitute or a comparison is such an association of both tokens. Every one cited for a companion is an association of your token, with the companion as its neighbor. Each was seen exactly as often as is cited.
 - **Something is cited.** Unless `max_contexts` is 0, every substitute and companion cites a context, and so does every comparison whose similarity isn't 0. No answer cites more than `max_contexts`.
 - **Nothing is missed.** A list of substitutes or companions is never longer than `limit`. If it's shorter, it has every other token with evidence that qualifies: for substitutes, by sharing an association with yours, and for companions, by being the neighbor in one.
-- **The odd one out.** A list whose tokens have evidence gets a verdict exactly when three of them are different, and the verdict names only tokens from the list. Each context that's cited is said to be shared by at least two of the others, and is an association of them all.
+- **The odd one out.** A list whose tokens have evidence gets a verdict exactly when three of them are different, and the odd or tied tokens are from the list. Each context that's cited is said to be shared by at least two of the others, and is an association of them all.
 
 ## What's checked on every call
 
@@ -106,7 +106,7 @@ These hold for every call that returns.
 
 ## What's only tested
 
-The proofs stop at floats. So these are compared with a slow, plain model (tests/model.tests), on generated sequences of five tokens and on a catalog of nearly 400:
+The proofs stop at floats. So these are compared with a slow, plain model (tests/model.tests), on generated sequences of five tokens and on a catalog of several hundred:
 - All strengths, similarities, scores and contributions, and so that only associations go into them.
 - All rankings, and so which answers and contexts a limit keeps.
 - Which token is the odd one out, and when there's a tie.
