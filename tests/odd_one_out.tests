@@ -1,8 +1,8 @@
-import thesaurus { LacksEvidence, TooFewTokens }
+import thesaurus { LacksEvidence, Options, Thesaurus, TooFewTokens }
 import ./model
 import ./samples {
-  Corpus, Letter, Sample, after, before, cafe, everything, is_close, spelled, thesaurus_of,
-  wide_corpus,
+  Corpus, Letter, Sample, after, before, cafe, counted, everything, is_close, spelled, split,
+  thesaurus_of, wide_corpus,
 }
 
 test "the odd one out lacks the contexts that the others share" {
@@ -53,6 +53,21 @@ test "a token that's just over 1e-9 below the rest is odd, and has a context to 
   expect 1e-9 < gap_below(corpus) < 1.02e-9
   :odd(outlier) = corpus.thesaurus().odd_one_out(["a", "b", "c"]) else panic("expected no tie")
   expect outlier.token == "c" and outlier.contexts.map(cited => cited.context) == [after("e")]
+}
+
+test "a token that's only just odd among thousands has a context to show for it" {
+  names = List.filled_by(12_000, number => "t{number}")
+  lines = names.map(name => "d {name}") + names.map(name => "e {name}") + ["d c y", "e c"]
+  var counts = counted(split(lines), 1)
+
+  // With 92 million more of y, the context that only c has is barely above chance.
+  var padding = counted(List.filled(449, ["y"]), 1)
+  for _ in 0..13 { padding.merge(copy padding) }
+  for _ in 0..25 { counts.merge(padding) }
+
+  book = Thesaurus(counts, Options { min_occurrences: 1, min_times_in_context: 1 })
+  :odd(outlier) = book.odd_one_out(names + ["c"]) else panic("expected no tie")
+  expect outlier.token == "c" and not outlier.contexts.is_empty()
 }
 
 test "a token with the same contexts in other proportions is still justified as odd" {
