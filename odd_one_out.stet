@@ -7,6 +7,10 @@ const min_list_size = 3
 // Mean similarities that are this close may differ only by rounding, so they count as a tie.
 const tie_margin = 1e-9
 
+// A context isn't cited if it makes a difference of less than this share. An odd one out always has
+// one that makes tie_margin's, and the room between the two is for the rounding in a long list.
+const context_margin = tie_margin / 2.0
+
 // A tie has all the tokens that are equally the least like the rest, in the order of their bytes.
 pub type Verdict = odd(Outlier) | tie(List<Text>)
 
@@ -144,7 +148,7 @@ fn Thesaurus.outlier(self, odd: TokenId, others: [TokenId], max_contexts: Limit)
     among_others = pool.pair_products / pair_count
     similarity += with_odd
     others_similarity += among_others
-    if pool.members.size >= 2 and among_others > with_odd * (1.0 + tie_margin) {
+    if pool.members.size >= 2 and among_others > with_odd * (1.0 + context_margin) {
       context = @counts.context(key)
       contexts.push(Contrast {
         outlier_times: @counts.times_in(token, context),
