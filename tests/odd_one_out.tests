@@ -77,6 +77,13 @@ test "a token with the same contexts in other proportions is still justified as 
   expect outlier.contexts.map(cited => (cited.context, cited.outlier_times)) == [(after("x"), 5)]
 }
 
+test "a token that's odd for a context of its own cites that, and not what they all have" {
+  book = thesaurus_of(["the cat", "the dog", "the car drives"])
+  :odd(outlier) = book.odd_one_out(["cat", "dog", "car"]) else panic("expected no tie")
+  expect outlier.token == "car"
+  expect outlier.contexts.map(cited => cited.context) == [after("drives")]
+}
+
 test "a rare token is reported as lacking evidence, and not as odd" {
   book = thesaurus_of(cafe, ["anvil"])
   expect book.odd_one_out(["tea", "coffee", "anvil"]) fails LacksEvidence { token: "anvil", .. }
