@@ -34,7 +34,10 @@ fn main() {
   }
 
   match book.odd_one_out(["pay_card", "search", "pay_wallet"]) {
-    :odd(odd) => Console.print("odd: {odd.token}, as the others have {odd.contexts[0].context}")
+    :odd(odd) => {
+      reason = odd.contexts[0]
+      Console.print("odd: {odd.token}, as it has {reason.outlier_has} of {reason.context}")
+    }
     :tie(tokens) => Console.print("equally odd: {tokens.join(", ")}")
   }
 
@@ -45,7 +48,7 @@ fn main() {
 substitute: pay_wallet, as both have cart (1 before)
 companion: cart (1 before), seen 2 times
 companion: receipt (1 after), seen 2 times
-odd: search, as the others have cart (1 before)
+odd: search, as it has less of cart (1 before)
 "refund" lacks evidence: it has 1 occurrence, and needs 2
 ```
 
@@ -71,7 +74,7 @@ That's examples/events.stet. To try a file of your own, with a sequence on each 
 | `substitutes(token, limit = 10, max_contexts = 5)` | The most similar tokens, with the contexts that both have. One that's a companion too has `is_also_companion` set. |
 | `compare(first, second, max_contexts = 5)` | The same answer for a pair that you choose, which may share nothing. |
 | `companions(token, limit = 10, max_contexts = 5)` | The tokens that are near it more often than chance, with where they stand. |
-| `odd_one_out(tokens, max_contexts = 5)` | `:odd`, with the contexts that tie the others together, or `:tie` if several are equally odd. It fails with `TooFewTokens` unless three are different. |
+| `odd_one_out(tokens, max_contexts = 5)` | `:odd`, with the contexts that it has `:less` or `:more` of than the others, or `:tie` if several are equally odd. It fails with `TooFewTokens` unless three are different. |
 | `associations(token)` | Its whole profile. |
 | `has_evidence(token)` | Whether it was seen often enough. If not, the five calls above fail with `LacksEvidence`. |
 
@@ -80,7 +83,8 @@ That's examples/events.stet. To try a file of your own, with a sequence on each 
 ## How it scores
 
 - A **context** is a neighbor, a side and a distance. A token's **profile** keeps the contexts that it has more often than if its neighbors were drawn at random from all the other occurrences. Each has a **strength**, log2(observed / expected).
-- **Similarity** is the cosine of two profiles, from 0 to 1. The odd one out has the lowest mean similarity to the rest.
+- **Similarity** is the cosine of two profiles, from 0 to 1.
+- The **odd one out** has the lowest mean similarity to the rest. It cites the contexts that the others share and it has less strongly. If it's odd mainly for the contexts that it has more strongly, it cites those too.
 - A companion's **score** is the Poisson deviance of its contexts, which grows with both frequency and strength.
 
 Scores rank answers, and aren't tests of significance. Ten million purely random tokens gave companion scores of up to 30, and some rare tokens a similarity above 0.5. So look at the `times` of what's cited before you trust a thin answer.
@@ -97,7 +101,7 @@ These hold for every call that returns.
 - **What's cited.** Every context cited for a substitute or a comparison is such an association of both tokens. Every one cited for a companion is an association of your token, with the companion as its neighbor. Each was seen exactly as often as is cited.
 - **Something is cited.** Unless `max_contexts` is 0, every substitute and companion cites a context, and so does every comparison whose similarity isn't 0. No answer cites more than `max_contexts`.
 - **Nothing is missed.** A list of substitutes or companions is never longer than `limit`. If it's shorter, it has every other token with evidence that qualifies: for substitutes, by sharing an association with yours, and for companions, by being the neighbor in one.
-- **The odd one out.** A list whose tokens have evidence gets a verdict exactly when three of them are different, and the odd or tied tokens are from the list. Each context that's cited is said to be shared by at least two of the others, and is an association of them all.
+- **The odd one out.** A list whose tokens have evidence gets a verdict exactly when three of them are different, and the odd or tied tokens are from the list. A context that it's said to have less of is an association of at least two of the others, and one that it's said to have more of is an association of its own.
 
 ## What's checked on every call
 
@@ -109,7 +113,7 @@ These hold for every call that returns.
 The proofs stop at floats. So these are compared with a slow, plain model (tests/model.tests), on generated sequences of five tokens and on a catalog of several hundred:
 - All strengths, similarities, scores and contributions, and so that only associations go into them.
 - All rankings, and so which answers and contexts a limit keeps.
-- Which token is the odd one out, and when there's a tie.
+- Which token is the odd one out, when there's a tie, and that the odd one does have less or more of each context that it cites.
 
 Those tests also cover `shared_count`, `is_also_companion`, that no substitute is listed twice, and that an answer with no limit cites all its contexts.
 

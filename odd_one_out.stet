@@ -23,12 +23,17 @@ pub data Outlier {
   contexts: List<Contrast>,
 }
 
-// A context that ties the others to each other more than it ties the odd one to them.
+// Whether the odd one has a context less strongly than the others do, or more.
+pub type Amount = less | more
+
+// A context in which the odd one differs from the others.
 pub data Contrast {
   context: Context,
-  // Those of the others that have it more often than chance. There are at least two.
+  outlier_has: Amount,
+  // Those of the others that have it more often than chance. If the odd one has less of it, there
+  // are at least two. If it has more, there may be none.
   shared_by: List<Text>,
-  // How often the odd one was observed there, which is usually never.
+  // How often the odd one was observed there.
   outlier_times: Int,
   // How much it adds to the gap.
   contribution: F64,
@@ -134,8 +139,11 @@ fn Thesaurus.outlier(self, odd: TokenId, others: [TokenId], max_contexts: Limit)
   token = @counts.token(odd)
   profile = @profiles[odd]
   pair_count = F64(others.size) * F64(others.size - 1) / 2.0
+  pools = @pools(others)
+  dilution = @dilution(odd, others)
   var similarity = 0.0, others_similarity = 0.0, contexts = List<Contrast>()
-  for key, pool in @pools(others) {
+  var gap_from_less = 0.0, gap_from_more = 0.0
+  for key, pool in pools {
     invariant @sets_apart(token, contexts) and @are_shared_among(others, contexts)
 
     weight = if profile.contexts.get(key) is some(evidence) {
@@ -148,18 +156,22 @@ fn Thesaurus.outlier(self, odd: TokenId, others: [TokenId], max_contexts: Limit)
     among_others = pool.pair_products / pair_count
     similarity += with_odd
     others_similarity += among_others
-    if pool.members.size >= 2 and among_others > with_odd * (1.0 + context_margin) {
-      context = @counts.context(key)
-      contexts.push(Contrast {
-        outlier_times: @counts.times_in(token, context),
-        context,
-        shared_by: @spellings(pool.members),
-        contribution: among_others - with_odd,
-      })
+    if among_others <= with_odd { continue }
+
+    // What the odd one loses here just by dilution is down to the contexts that it has more of.
+    undiluted = with_odd * dilution
+    gap_from_more += min(undiluted, among_others) - with_odd
+    if pool.members.size >= 2 and among_others > undiluted * (1.0 + context_margin) {
+      gap_from_less += among_others - undiluted
+      contexts.push(@contrast(odd, key, :less, pool.members, among_others - undiluted))
     }
   }
 
-  // The odd one is over tie_margin below the others, so some context has to favor them by that
+  if gap_from_more > gap_from_less {
+    contexts.append(@excess_contexts(odd, others, pools, gap_from_more))
+  }
+
+  // The odd one is over tie_margin below the others, so some context has to differ by that
   // share. That's an argument about floats, which is checked here and not proved.
   if contexts.is_empty() { panic("some context sets the odd one apart") }
 
@@ -177,13 +189,59 @@ fn Thesaurus.outlier(self, odd: TokenId, others: [TokenId], max_contexts: Limit)
   Outlier { token, similarity, others_similarity: min(others_similarity, 1.0), contexts }
 }
 
-fn Thesaurus.pools(self, ids: [TokenId]) -> Map<ContextKey, Pool> {
-  proved require ids.all_distinct(id => id)
-  claim every key, pool in result {
-    every id in pool.members { id < @profiles.size and @profiles[id].contexts.has(key) }
+// How many times less the same strength weighs in the odd one's profile than in the others', if its
+// profile is the longer. A token can be odd for that alone, while it has all that they have.
+fn Thesaurus.dilution(self, odd: TokenId, others: [TokenId]) -> F64 {
+  ratios = others.sum(id => (@profiles[odd].squared_length / @profiles[id].squared_length).sqrt())
+  max(ratios / F64(others.size), 1.0)
+}
+
+// Divides that much of the gap among the contexts that weigh more in the odd one's profile than
+// they do in the others', on average.
+fn Thesaurus.excess_contexts(
+  self,
+  odd: TokenId,
+  others: [TokenId],
+  pools: Map<ContextKey, Pool>,
+  gap: F64,
+) -> List<Contrast> {
+  proved require @are_pools_of(others, pools) and not others.has(odd)
+  claim @sets_apart(@counts.token(odd), result) and @are_shared_among(others, result)
+
+  profile = @profiles[odd]
+  var contexts = List<Contrast>(), total = 0.0
+  for key, evidence in profile.contexts {
+    invariant @sets_apart(@counts.token(odd), contexts) and @are_shared_among(others, contexts)
+
+    pool = pools.get(key) else Pool {}
+    weight = profile.weight(evidence)
+    usual = pool.weight / F64(others.size)
+    if weight > usual * (1.0 + context_margin) {
+      excess = weight * (weight - usual)
+      total += excess
+      contexts.push(@contrast(odd, key, :more, pool.members, excess))
+    }
   }
 
-  claim every _, pool in result { pool.is_drawn_from(ids) }
+  contexts.map(each => Contrast { ..each, contribution: gap * each.contribution / total })
+}
+
+fn Thesaurus.contrast(
+  self,
+  odd: TokenId,
+  key: ContextKey,
+  outlier_has: Amount,
+  holders: [TokenId],
+  contribution: F64,
+) -> Contrast {
+  context = @counts.context(key)
+  outlier_times = @counts.times_in(@counts.token(odd), context)
+  Contrast { context, outlier_has, shared_by: @spellings(holders), outlier_times, contribution }
+}
+
+fn Thesaurus.pools(self, ids: [TokenId]) -> Map<ContextKey, Pool> {
+  proved require ids.all_distinct(id => id)
+  claim @are_pools_of(ids, result)
 
   var pools = Map<ContextKey, Pool>()
   for at, id in ids {
@@ -215,12 +273,16 @@ pub spec fn Thesaurus.reports_first(self, lack: LacksEvidence, tokens: [Str]) ->
   }
 }
 
-// Each context that's cited is said to be shared by at least two other tokens, and is associated
-// with all of them. It was observed with the odd one as often as is said.
+// Each context that's cited is shared by at least two other tokens, if the odd one has less of it,
+// or else is an association of the odd one. It's associated with all that are said to share it, and
+// was observed with the odd one as often as is said.
 pub spec fn Thesaurus.sets_apart(self, odd: Str, contexts: [Contrast]) -> Bool {
   every cited in contexts {
     cited.outlier_times == @counts.times_in(odd, cited.context)
-      and cited.shared_by.size >= 2
+      and match cited.outlier_has {
+        :less => cited.shared_by.size >= 2
+        :more => @is_associated(odd, cited.context)
+      }
       and cited.shared_by.all_distinct(token => token)
       and every token in cited.shared_by { token != odd and @is_associated(token, cited.context) }
   }
@@ -234,6 +296,12 @@ spec fn Thesaurus.are_shared_among(self, ids: [TokenId], contexts: [Contrast]) -
   every cited in contexts {
     every token in cited.shared_by { @counts.id_of(token) is some(id) and ids.has(id) }
   }
+}
+
+spec fn Thesaurus.are_pools_of(self, ids: [TokenId], pools: Map<ContextKey, Pool>) -> Bool {
+  (every key, pool in pools {
+    every id in pool.members { id < @profiles.size and @profiles[id].contexts.has(key) }
+  }) and every _, pool in pools { pool.is_drawn_from(ids) }
 }
 
 spec fn Pool.is_drawn_from(self, ids: [TokenId]) -> Bool {

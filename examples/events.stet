@@ -26,7 +26,10 @@ fn main() {
   }
 
   match book.odd_one_out(["pay_card", "search", "pay_wallet"]) {
-    :odd(odd) => Console.print("odd: {odd.token}, as the others have {odd.contexts[0].context}")
+    :odd(odd) => {
+      reason = odd.contexts[0]
+      Console.print("odd: {odd.token}, as it has {reason.outlier_has} of {reason.context}")
+    }
     :tie(tokens) => Console.print("equally odd: {tokens.join(", ")}")
   }
 

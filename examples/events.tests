@@ -9,7 +9,7 @@ test "the example prints what the README shows" {
     "substitute: pay_wallet, as both have cart (1 before)",
     "companion: cart (1 before), seen 2 times",
     "companion: receipt (1 after), seen 2 times",
-    "odd: search, as the others have cart (1 before)",
+    "odd: search, as it has less of cart (1 before)",
     `"refund" lacks evidence: it has 1 occurrence, and needs 2`,
   ]
 }

@@ -1,7 +1,7 @@
 // A slow, plain version of the package. It scans the sequences for every answer, and calls none of
 // the package's code.
-import thesaurus { Context, Side }
-import ./samples { Corpus, Sequences }
+import thesaurus { Amount, Context, Side }
+import ./samples { Corpus, Sequences, is_close }
 
 pub fn occurrences(sequences: Sequences, token: Str) -> Int {
   sequences.sum(sequence => sequence.count(each => each == token))
@@ -66,10 +66,14 @@ pub fn profile(corpus: Corpus, token: Str) -> Map<Context, F64> {
   strengths
 }
 
+fn length_of(strengths: Map<Context, F64>) -> F64 {
+  add_up(strengths.map((_, strength) => strength * strength)).sqrt()
+}
+
 // The token's profile, scaled to a length of 1.
 pub fn direction(corpus: Corpus, token: Str) -> Map<Context, F64> {
   strengths = profile(corpus, token)
-  length = add_up(strengths.map((_, strength) => strength * strength)).sqrt()
+  length = length_of(strengths)
   Map.of_pairs(strengths.map((context, strength) => (context, strength / length)))
 }
 
@@ -108,6 +112,47 @@ pub fn mean_shares(corpus: Corpus, firsts: [Str], seconds: [Str]) -> Map<Context
   }
 
   Map.of_pairs(shares.map((context, share) => (context, share / pairs)))
+}
+
+// What each difference between the odd token and the others adds to the gap between them.
+pub fn contrasts(corpus: Corpus, odd: Str, others: [Str]) -> Map<(Amount, Context), F64> {
+  odd_length = length_of(profile(corpus, odd))
+  var dilution = 0.0, usual = Map<Context, F64>()
+  for other in others {
+    dilution += odd_length / length_of(profile(corpus, other)) / F64(others.size)
+    for context, weight in direction(corpus, other) {
+      usual.get_or_insert(context, 0.0) += weight / F64(others.size)
+    }
+  }
+
+  among_others = mean_shares(corpus, others, others)
+  with_odd = mean_shares(corpus, [odd], others)
+  less = leads(among_others, with_odd, max(dilution, 1.0))
+  var found = Map.of_pairs(less.map((context, lead) => ((Amount.less, context), lead)))
+
+  rest = add_up(leads(among_others, with_odd, 1.0).values()) - add_up(less.values())
+  if rest > add_up(less.values()) {
+    weights = direction(corpus, odd)
+    more = leads(weights, usual, 1.0)
+    total = add_up(more.map((context, lead) => weights[context] * lead))
+    for context, lead in more {
+      found[(:more, context)] = rest * weights[context] * lead / total
+    }
+  }
+
+  found
+}
+
+// How far each of `firsts` is above that multiple of the one in `seconds`, if it is above.
+fn leads(
+  firsts: Map<Context, F64>,
+  seconds: Map<Context, F64>,
+  multiple: F64,
+) -> Map<Context, F64> {
+  all = firsts.map(
+    (context, first) => (context, first - multiple * (seconds.get(context) else 0.0))
+  )
+  Map.of_pairs(all.filter(((_, lead)) => lead > 0.0 and not is_close(lead, 0.0)))
 }
 
 pub fn add_up(terms: [F64]) -> F64 {

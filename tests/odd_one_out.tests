@@ -82,6 +82,17 @@ test "a token that's odd for a context of its own cites that, and not what they 
   :odd(outlier) = book.odd_one_out(["cat", "dog", "car"]) else panic("expected no tie")
   expect outlier.token == "car"
   expect outlier.contexts.map(cited => cited.context) == [after("drives")]
+
+  drives = outlier.contexts[0]
+  expect drives.outlier_has is :more and drives.outlier_times == 5 and drives.shared_by.is_empty()
+  expect is_close(drives.contribution, outlier.others_similarity - outlier.similarity)
+}
+
+test "a context of its own comes before one that the odd one has slightly less of" {
+  book = thesaurus_of(["the cat", "the dog", "the car drives", "all is well"], ["a car"])
+  :odd(outlier) = book.odd_one_out(["cat", "dog", "car"]) else panic("expected no tie")
+  expect outlier.contexts.map(cited => (cited.outlier_has, cited.context))
+    == [(:more, after("drives")), (:less, before("the"))]
 }
 
 test "a rare token is reported as lacking evidence, and not as odd" {
@@ -134,20 +145,18 @@ fn check_verdict(corpus: Corpus, tokens: [Text]) {
       expect lowest.size == 1 and outlier.token == lowest[0].0
       others = tokens.filter(token => token != outlier.token)
       among_others = model.mean_shares(corpus, others, others)
-      with_odd = model.mean_shares(corpus, [outlier.token], others)
       expect is_close(outlier.similarity, lowest[0].1)
       expect is_close(outlier.others_similarity, model.add_up(among_others.values()))
 
-      gaps = Map.of_pairs(
-        among_others.map((context, share) => (context, share - (with_odd.get(context) else 0.0)))
-      )
+      gaps = model.contrasts(corpus, outlier.token, others)
       expect not outlier.contexts.is_empty()
-      expect outlier.contexts.size == gaps.count((_, gap) => gap > 0.0 and not is_close(gap, 0.0))
+      expect outlier.contexts.size == gaps.size
       expect outlier.contexts.map(cited => -cited.contribution).is_sorted()
       for cited in outlier.contexts {
-        expect is_close(cited.contribution, gaps[cited.context])
+        expect is_close(cited.contribution, gaps[(cited.outlier_has, cited.context)])
         holders = others.filter(token => model.profile(corpus, token).has(cited.context))
-        expect holders.size >= 2 and cited.shared_by == holders.map(token => "{token}")
+        expect holders.size >= 2 or cited.outlier_has is :more
+        expect cited.shared_by == holders.map(token => "{token}")
       }
     }
   }

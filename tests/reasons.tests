@@ -36,6 +36,9 @@ fn check_reasons(corpus: Corpus, tokens: [Text]) {
   for cited in outlier.contexts {
     strength = profile.get(cited.context) else 0.0
     theirs = others.map(other => other.get(cited.context) else 0.0)
-    expect theirs.any(other => other != strength)
+    match cited.outlier_has {
+      :less => expect theirs.any(other => other > strength)
+      :more => expect theirs.any(other => other < strength)
+    }
   }
 }
