@@ -5,20 +5,53 @@ import thesaurus { Counts, Options, Thesaurus }
 const items = 100_000
 const everything = Int.max_value()
 
-// The queries take about as long as the making. If they were quadratic, it would be 100 times.
+// The queries take less time than the making. Quadratic ones take many times this much more.
 const allowed_ratio = 10
 
-fn main() {
+data Trial { book: Thesaurus, allowed: Duration }
+
+fn Trial.new(size: Int, window: Int, lines: fn(Int) -> List<Text>) -> Trial {
   start = Clock.monotonic()
-  var counts = Counts(1)
-  for number in 0..items {
-    for line in ["the item{number}", "brand{number} item{number}"] {
-      counts.add(line.words().list())
-    }
+  var counts = Counts(window)
+  for number in 0..size {
+    for line in lines(number) { counts.add(line.words().list()) }
   }
 
   book = Thesaurus(counts, Options { min_occurrences: 1, min_times_in_context: 1 })
-  made = Clock.monotonic()
-  if book.substitutes("the", everything).size != items { panic("every brand should be found") }
-  if Clock.monotonic() - made > (made - start) * allowed_ratio { panic("the search was too slow") }
+  Trial { book, allowed: (Clock.monotonic() - start) * allowed_ratio }
+}
+
+// Makes that many calls, each of which returns whether its answer was right.
+fn Trial.time<E>(self, name: Literal, calls: Int, call: fn(Thesaurus, Int) -> Bool fails E)
+    fails E {
+  Log.line("timing {name}")
+  start = Clock.monotonic()
+  for number in 0..calls {
+    if not call(@book, number) { panic("an answer was wrong") }
+    if Clock.monotonic() - start > @allowed { panic("that was too slow") }
+  }
+}
+
+// One token has every item in its profile, and each brand has one of them.
+fn try_a_common_token(window: Int) {
+  trial = Trial(items, window, number => ["the item{number}", "brand{number} item{number}"])
+  trial.time("all substitutes", 1, (book, _) => book.substitutes("the", everything).size == items)
+  trial.time("all companions", 1, (book, _) => book.companions("the", everything).size == items)
+  trial.time("all associations", 1, (book, _) => book.associations("the").size == items)
+  trial.time("all in one list", 1, (book, _) => book.odd_one_out(book.counts.tokens()) is :tie(_))
+  trial.time(
+    "comparing it with each",
+    items,
+    (book, number) => book.compare("the", "brand{number}").shared_count == 1,
+  )
+  trial.time(
+    "comparing each with it",
+    items,
+    (book, number) => book.compare("brand{number}", "the").shared_count == 1,
+  )
+}
+
+fn main() {
+  try_a_common_token(window: 1)
+  try_a_common_token(window: everything)
 }
