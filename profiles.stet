@@ -20,7 +20,12 @@ pub data Evidence {
 
 // The contexts are in the order of their side, distance and spelling. Ids depend on the order of
 // counting, so a sum of floats in their order would round differently from one batching to another.
-internal data Profile { contexts: Map<ContextKey, Evidence>, squared_length: F64 }
+internal data Profile {
+  contexts: Map<ContextKey, Evidence>,
+  squared_length: F64,
+  // The contexts' neighbors, in the order of their ids.
+  neighbors: List<TokenId>,
+}
 
 // Where a token may have a neighbor.
 data Slot { side: Side, token: TokenId, distance: Distance }
@@ -159,11 +164,24 @@ fn Profile.new(entries: [Entry], counts: Counts) -> Profile {
     squared_length += entry.evidence.strength * entry.evidence.strength
   }
 
-  Profile { contexts, squared_length }
+  Profile { contexts, squared_length, neighbors: entries.map(entry => entry.key.neighbor).sorted() }
 }
 
 internal fn Profile.has_neighbor(self, token: TokenId) -> Bool {
-  @contexts.any((key, _) => key.neighbor == token)
+  @neighbors.get(@neighbors.partition_point(neighbor => neighbor < token)) == token
+}
+
+// The contexts that both have, in the order that both have them. It only reads through the smaller
+// profile, since a common token's may be as large as the vocabulary.
+internal fn Profile.shared_keys(self, other: Profile) -> List<ContextKey> {
+  claim every key in result { @contexts.has(key) and other.contexts.has(key) }
+  claim result.is_empty() == not @overlaps(other)
+
+  if @contexts.size <= other.contexts.size {
+    @contexts.keys().filter(key => other.contexts.has(key))
+  } else {
+    other.contexts.keys().filter(key => @contexts.has(key))
+  }
 }
 
 // The strength of one of its contexts, once the profile is scaled to a length of 1.
@@ -182,8 +200,8 @@ internal fn Profile.similarity(self, other: Profile) -> F64 {
   claim @overlaps(other) or result == 0.0
 
   var product = 0.0
-  for key, evidence in @contexts {
-    if other.contexts.get(key) is some(theirs) { product += evidence.strength * theirs.strength }
+  for key in @shared_keys(other) {
+    product += @contexts[key].strength * other.contexts[key].strength
   }
 
   if product == 0.0 { 0.0 } else { @normalize(other, product) }

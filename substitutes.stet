@@ -153,10 +153,11 @@ fn Thesaurus.substitute(self, id: TokenId, other_id: TokenId, max_contexts: Limi
   profile = @profiles[id]
   other = @profiles[other_id]
   var contexts = List<SharedContext>()
-  for key, first in profile.contexts {
+  for key in profile.shared_keys(other) {
     invariant @both_seen_in(@counts.token(id), @counts.token(other_id), contexts)
 
-    second = other.contexts.get(key) else continue
+    first = profile.contexts[key]
+    second = other.contexts[key]
     contribution = profile.normalize(other, first.strength * second.strength)
     contexts.push(SharedContext { context: @counts.context(key), first, second, contribution })
   }
