@@ -51,7 +51,19 @@ fn try_a_common_token(window: Int) {
   )
 }
 
+// The vocabulary is large, and each token is related to only a few others.
+fn try_small_families() {
+  parts = 4 * items
+  trial = Trial(parts, 1, number => ["part{number} family{number / 2}"])
+  trial.time(
+    "each one's substitutes",
+    parts,
+    (book, number) => book.substitutes("part{number}").size == 1,
+  )
+}
+
 fn main() {
   try_a_common_token(window: 1)
   try_a_common_token(window: everything)
+  try_small_families()
 }
