@@ -5,7 +5,7 @@ import thesaurus { Counts, Options, Thesaurus }
 const items = 100_000
 const everything = Int.max_value()
 
-// The queries take less time than the making. Quadratic ones take many times this much more.
+// The queries take about as long as the making. Quadratic ones take many times this much more.
 const allowed_ratio = 10
 
 data Trial { book: Thesaurus, allowed: Duration }
@@ -60,6 +60,25 @@ fn try_small_families() {
     parts,
     (book, number) => book.substitutes("part{number}").size == 1,
   )
+  trial.time(
+    "each one's companions",
+    parts,
+    (book, number) => book.companions("part{number}").size == 1,
+  )
+  trial.time(
+    "each one's associations",
+    parts,
+    (book, number) => book.associations("part{number}").size == 1,
+  )
+  trial.time(
+    "comparing each with its twin",
+    parts,
+    (book, number) => book.compare("part{number}", "part{number ^ 1}").shared_count == 1,
+  )
+  trial.time("a short list for each", parts, (book, number) => {
+    list: List<Text> = ["part{number}", "part{number ^ 1}", "family0"]
+    book.odd_one_out(list) is :odd(odd) and odd.token == "family0"
+  })
 }
 
 fn main() {
