@@ -109,9 +109,10 @@ fn Thesaurus.most_similar(self, id: TokenId) -> List<TokenId> {
   }
 
   profile = @profiles[id]
-  var products = List.filled(@profiles.size, 0.0), others = List<TokenId>()
+  terms = profile.contexts.keys().sum(key => @holders[key].size)
+  var products = Sums(@profiles.size, terms), others = List<TokenId>()
   for key, evidence in profile.contexts {
-    invariant lists_all_scored(others, products) and products.size == @profiles.size
+    invariant lists_the_scored(others, products)
     invariant @are_candidates(id, others)
     invariant every done, _ in profile.contexts {
       _rest.has(done) or every other: TokenId {
@@ -124,7 +125,7 @@ fn Thesaurus.most_similar(self, id: TokenId) -> List<TokenId> {
     spec earlier = others
     holders = @holders[key]
     for at, holder in holders {
-      invariant lists_all_scored(others, products) and products.size == @profiles.size
+      invariant lists_the_scored(others, products)
       invariant @are_candidates(id, others)
       invariant every other in earlier { others.has(other) }
       invariant every done in 0..at { holders[done].id == id or others.has(holders[done].id) }
@@ -132,14 +133,16 @@ fn Thesaurus.most_similar(self, id: TokenId) -> List<TokenId> {
       if holder.id == id { continue }
       prove holder.id < @profiles.size and @profiles[holder.id].contexts.has(key)
       prove @has_evidence(@counts.token(holder.id)) and profile.overlaps(@profiles[holder.id])
-      if products[holder.id] == 0.0 { others.push(holder.id) }
-      products[holder.id] += evidence.strength * holder.strength
+      is_new = products.add(holder.id, evidence.strength * holder.strength)
+      if is_new { others.push(holder.id) }
     }
   }
 
-  others.sort_by(
-    other => (-profile.normalize(@profiles[other], products[other]), @counts.token(other))
-  )
+  others.sort_by(other => {
+    product = products.get(other) else panic("each candidate has a sum")
+    (-profile.normalize(@profiles[other], product), @counts.token(other))
+  })
+
   others
 }
 
@@ -220,8 +223,8 @@ spec fn Thesaurus.are_candidates(self, id: TokenId, others: [TokenId]) -> Bool {
   }
 }
 
-spec fn lists_all_scored(ids: [TokenId], products: [F64]) -> Bool {
-  every id: TokenId { id >= products.size or products[id] == 0.0 or ids.has(id) }
+spec fn lists_the_scored(ids: [TokenId], products: Sums) -> Bool {
+  every id: TokenId { products.has(id) == ids.has(id) }
 }
 
 pub spec fn Thesaurus.share_a_context(self, first: Str, second: Str) -> Bool {

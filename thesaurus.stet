@@ -8,6 +8,7 @@ part substitutes, companions, odd_one_out
 
 import ./counting { ContextKey, TokenId }
 import ./profiles { Profile }
+import ./sums { Sums }
 
 pub type Counts = counting.Counts
 pub type Context = counting.Context

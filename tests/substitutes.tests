@@ -92,19 +92,27 @@ fn check_comparison(corpus: Corpus, a: Str, b: Str) {
 }
 
 test "a search finds what comparing with every token would" (sample: Sample) {
-  check_search(sample.corpus())
+  corpus = sample.corpus()
+  check_search(corpus, model.evidenced_tokens(corpus))
+}
+
+// A search keeps its sums in another way when it can reach little of the vocabulary.
+test "a search finds the same among thousands of unrelated tokens" (sample: Sample) {
+  var corpus = sample.corpus()
+  tokens = model.evidenced_tokens(corpus)
+  for number in 0..4000 { corpus.sequences.push(["unrelated{number}"]) }
+  check_search(corpus, tokens)
 }
 
 test "a search follows a context that hundreds of tokens have" {
   corpus = wide_corpus()
   found = corpus.thesaurus().substitutes("item1", everything, everything)
   expect found.count(each => each.contexts.any(cited => cited.context == before("the"))) > 250
-  check_search(corpus)
+  check_search(corpus, model.evidenced_tokens(corpus))
 }
 
-fn check_search(corpus: Corpus) {
+fn check_search(corpus: Corpus, tokens: [Text]) {
   book = corpus.thesaurus()
-  tokens = model.evidenced_tokens(corpus)
   for token in tokens {
     compared = tokens.filter(other => other != token).map(other => book.compare(token, other))
     justified = compared.filter(each => not each.contexts.is_empty())
