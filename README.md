@@ -97,11 +97,11 @@ These hold for every call that returns.
 - **Counting.** Adding a sequence adds exactly its own tokens, its length, and its own pairs within the window. Two tokens that never share a sequence are never neighbors.
 - **Batches.** Merging adds up the totals for every token and pair, and the grand total, so counting in batches gives the same ones (proved.stet). A merge is refused exactly when the windows differ, and then changes nothing.
 - **Rare tokens.** A token has evidence exactly when you supplied it at least `min_occurrences` times. A query fails with `LacksEvidence` exactly when one of its tokens has none, and reports the first, with its true count. No such token is offered as a substitute or a companion, and nor is the token that you asked about.
-- **Chance.** `associations` lists exactly the contexts that the token had more often than chance, and at least `min_times_in_context` times. Chance is worked out from the counts above, in whole numbers (`Counts.beats_chance`).
+- **Chance.** `associations` lists, once each, exactly the contexts that the token had more often than chance, and at least `min_times_in_context` times. Chance is worked out from the counts above, in whole numbers (`Counts.beats_chance`).
 - **What's cited.** Every context cited for a substitute or a comparison is such an association of both tokens. Every one cited for a companion is an association of your token, with the companion as its neighbor. Each was seen exactly as often as is cited.
 - **Something is cited.** Unless `max_contexts` is 0, every substitute and companion cites a context, and so does every comparison whose similarity isn't 0. No answer cites more than `max_contexts`.
-- **Nothing is missed.** A list of substitutes or companions is never longer than `limit`. If it's shorter, it has every other token with evidence that qualifies: for substitutes, by sharing an association with yours, and for companions, by being the neighbor in one.
-- **The odd one out.** A list whose tokens have evidence gets a verdict exactly when three of them are different, and the odd or tied tokens are from the list. A context that it's said to have less of is an association of at least two of the others, and one that it's said to have more of is an association of its own.
+- **Nothing is missed.** A list of substitutes or companions has no repeats, and is never longer than `limit`. If it's shorter, it has every other token with evidence that qualifies: for substitutes, by sharing an association with yours, and for companions, by being the neighbor in one.
+- **The odd one out.** A list whose tokens have evidence gets a verdict exactly when three of them are different, and the odd or tied tokens are from the list. A tie has no repeats, and is never of just one token. A context that it's said to have less of is an association of at least two of the others, and one that it's said to have more of is an association of its own.
 
 ## What's checked on every call
 
@@ -115,6 +115,6 @@ The proofs stop at floats. So these are compared with a slow, plain model (tests
 - All rankings, and so which answers and contexts a limit keeps.
 - Which token is the odd one out, when there's a tie, and that the odd one does have less or more of each context that it cites.
 
-Those tests also cover `shared_count`, `is_also_companion`, that no substitute is listed twice, and that an answer with no limit cites all its contexts.
+Those tests also cover `shared_count`, `is_also_companion`, that `shared_by` leaves nobody out, that a tie isn't empty, and that an answer with no limit cites each of its contexts once.
 
 Other tests cover the defaults, which side is called `before`, `tokens`, `has_same_totals`, the order of ties and both sides of the margin for one. They also check that batches give the same answers to the last bit, find families that were planted in a noisy catalog, and run a million tokens.

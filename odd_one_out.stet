@@ -72,7 +72,9 @@ pub fn Thesaurus.odd_one_out(self, tokens: [Str], max_contexts: Limit = 5) -> Ve
   }
 
   claim if succeeds and result is :tie(tied) {
-    every token in tied { tokens.has(token) }
+    tied.size != 1
+      and tied.all_distinct(token => token)
+      and every token in tied { tokens.has(token) }
   }
 
   ids = @distinct_ids(tokens)
@@ -113,7 +115,7 @@ fn Thesaurus.distinct_ids(self, tokens: [Str]) -> List<TokenId> {
 // The tokens with the lowest mean similarity to the rest.
 fn Thesaurus.least_alike(self, ids: [TokenId]) -> List<TokenId> {
   proved require ids.all_distinct(id => id)
-  claim every id in result { ids.has(id) }
+  claim result.all_distinct(id => id) and every id in result { ids.has(id) }
 
   pools = @pools(ids)
   means = Map.of(ids, id => {

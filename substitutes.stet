@@ -50,7 +50,10 @@ pub fn Thesaurus.substitutes(
   }
 
   // Only the limit can leave a substitute out.
-  claim if succeeds { result.size <= limit }
+  claim if succeeds {
+    result.size <= limit and result.all_distinct(each => each.token)
+  }
+
   claim if succeeds and result.size < limit {
     every other: Text {
       if other != token and @has_evidence(other) and @share_a_context(token, other) {
@@ -101,7 +104,7 @@ pub fn Thesaurus.compare(self, first: Str, second: Str, max_contexts: Limit = 5)
 
 // Ranks all the other tokens that share a context with this one.
 fn Thesaurus.most_similar(self, id: TokenId) -> List<TokenId> {
-  claim @are_candidates(id, result)
+  claim @are_candidates(id, result) and result.all_distinct(other => other)
   claim every other: TokenId {
     if other != id and other < @profiles.size and @profiles[id].overlaps(@profiles[other]) {
       result.has(other)
@@ -224,7 +227,7 @@ spec fn Thesaurus.are_candidates(self, id: TokenId, others: [TokenId]) -> Bool {
 }
 
 spec fn lists_the_scored(ids: [TokenId], products: Sums) -> Bool {
-  every id: TokenId { products.has(id) == ids.has(id) }
+  ids.all_distinct(id => id) and every id: TokenId { products.has(id) == ids.has(id) }
 }
 
 pub spec fn Thesaurus.share_a_context(self, first: Str, second: Str) -> Bool {

@@ -70,7 +70,8 @@ pub fn Thesaurus.associations(self, token: Str) -> List<Association> fails Lacks
   claim fails == not @has_evidence(token)
   claim if fails LacksEvidence(lack) { @reports(lack, token) }
   claim if succeeds {
-    every each in result { @observed(token, each.context, each.evidence) }
+    result.all_distinct(each => each.context)
+      and every each in result { @observed(token, each.context, each.evidence) }
   }
 
   claim if succeeds {
