@@ -5,6 +5,8 @@
 - **May a token be both a substitute and a companion?** Here it may, as in "salt and pepper", if it earns each place by that list's own evidence. Such a substitute is marked, so that a caller can drop it.
 - **How rare is too rare?** The spec gives no number. The caller chooses, and the default is fewer than 5 occurrences.
 - **What is chance?** Here it's what a token would see if each of its neighbors were drawn at random from all the other occurrences that were counted. No test of significance is applied, but by default a context that a token had only once is dropped.
+- **May a token with an empty profile be the odd one out?** Here it may. A token with enough occurrences but no association is like nothing, so it's called odd though little is known of it. The alternative is to report it as lacking evidence.
+- **Must batches be counted in separate runs?** Here they're merged in memory, and counts can't be saved. The alternative needs a format for them.
 
 ## Rules that must always hold
 1. My tokens are only neighbors if they were in the same sequence, within my window, and each is counted on its own side at its own distance.
@@ -12,7 +14,7 @@
 3. A token that I've supplied too rarely is reported as lacking evidence, and is never offered as an answer.
 4. Every context cited for a pair was observed with both tokens, as often as the citation says.
 5. No answer rests on an association that occurs only as often as chance, or less.
-6. Every substitute, companion and odd one out comes with a context that justifies it, unless I ask for none.
+6. Every substitute, companion and odd one out comes with a context that justifies it, unless I ask for none. An odd one out is never put down to a context that the whole list has alike.
 
 ## Other rules
 - Answers with equal scores are in the order of their tokens' bytes.
@@ -21,4 +23,4 @@
 - A token that repeats has itself in its profile, but isn't its own companion.
 - If several of a query's tokens lack evidence, the first is reported, even in a list that's also too short.
 - A list's order and repeats don't affect its odd one out. Mean similarities within 1e-9 of the lowest are a tie.
-- A token with enough occurrences and an empty profile has no substitutes or companions. Its similarity to anything is 0, even to itself, so it can be the odd one out.
+- A token with enough occurrences and an empty profile has no substitutes or companions. Its similarity to anything is 0, even to itself.

@@ -105,7 +105,7 @@ These hold for every call that returns.
 
 ## What's checked on every call
 
-- That an odd one out has a context to cite. This depends on sums of floats, so the call would panic sooner than return one that has none. No input is known to cause that.
+- That an odd one out has a context to cite. This depends on sums of floats, so the call would panic sooner than return one that has none. Rounding grows with the list, but searches for the closest call in lists of up to two million tokens didn't cause that.
 - Indexes and sums, so a total past the largest Int would panic.
 
 ## What's only tested
@@ -117,4 +117,4 @@ The proofs stop at floats. So these are compared with a slow, plain model (tests
 
 Those tests also cover `shared_count`, `is_also_companion`, that `shared_by` leaves nobody out, that a tie isn't empty, and that an answer with no limit cites each of its contexts once.
 
-Other tests cover the defaults, which side is called `before`, `tokens`, `has_same_totals`, the order of ties and both sides of the margin for one. They also check that batches give the same answers to the last bit, find families that were planted in a noisy catalog, and run a million tokens.
+Other tests cover the defaults, which side is called `before`, `tokens`, `has_same_totals`, the order of ties and both sides of the margin for one. They also check that batches give the same answers to the last bit, find families that were planted in a noisy catalog, and run a million tokens. Scripts search for close calls in long lists, and check that a query doesn't take quadratic time on a very common token or a large vocabulary.
