@@ -37,7 +37,7 @@ fn is_odd(take counts: Counts, list: [Str]) -> Bool {
 
 // The tokens have the same contexts, but for one that only the first has. The more common its
 // neighbor is, the less it weighs, so a bisection finds the count at which a tie begins.
-fn approach_the_margin(list: [Str], shared_contexts: Int) {
+fn approach_the_margin(list: [Str], shared_contexts: Int, is_weaker: Bool) {
   var alike = Counts(1)
   for number in 0..shared_contexts {
     neighbor = "shared{number}"
@@ -45,6 +45,9 @@ fn approach_the_margin(list: [Str], shared_contexts: Int) {
   }
 
   alike.add([list[0], "extra"])
+
+  // Near the margin this is below chance, so it just weakens all the shared contexts alike.
+  if is_weaker { alike.add(["extra", list[0]]) }
 
   var odd_at = 0, tied_at = most_copies
   while tied_at - odd_at > 1 {
@@ -62,6 +65,8 @@ fn main() {
   names = List.filled_by(40_000, number => "token{number}")
   tokens = names.map(name => name[..])
   for _ in 0..lists {
-    approach_the_margin(tokens[..3 + rng.below(tokens.size - 2)], 2 + rng.below(3))
+    list = tokens[..3 + rng.below(tokens.size - 2)]
+    shared_contexts = 2 + rng.below(3)
+    for is_weaker in [false, true] { approach_the_margin(list, shared_contexts, is_weaker) }
   }
 }

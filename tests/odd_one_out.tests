@@ -130,6 +130,25 @@ test "the odd one out matches the model for a dozen tokens out of hundreds" {
   check_verdict(corpus, groups.map(group => group[offset]))
 }
 
+test "an odd one out with several contexts of its own matches the model" {
+  lines: List<Text> = [
+    "the cat waits", "the dog", "the fox", "the car drives", "the car drives", "the car waits",
+    "the car honks",
+  ]
+  corpus = Corpus {
+    sequences: split(lines),
+    window: 1,
+    min_occurrences: 1,
+    min_times_in_context: 1,
+  }
+
+  tokens: List<Text> = ["car", "cat", "dog", "fox"]
+  check_verdict(corpus, tokens)
+
+  :odd(outlier) = corpus.thesaurus().odd_one_out(tokens) else panic("expected no tie")
+  expect outlier.contexts.any(cited => cited.outlier_has is :more and cited.shared_by == ["cat"])
+}
+
 fn check_verdict(corpus: Corpus, tokens: [Text]) {
   if tokens.size < 3 {
     expect corpus.thesaurus().odd_one_out(tokens) fails TooFewTokens { .. }
