@@ -117,3 +117,14 @@ pub const cafe: List<Text> = [
   "green tea",
   "sweep the floor daily",
 ]
+
+// Rivet has no context twice and washer has none at all, so their profiles are empty. Nail is rare.
+pub fn hardware() -> List<Text> {
+  var lines: List<Text> = [
+    "steel rivet", "brass rivet", "copper rivet", "zinc rivet", "iron rivet", "steel nail",
+  ]
+  for _ in 0..5 { lines.append(["steel bolt", "steel screw", "ripe banana"]) }
+  for _ in 0..2 { lines.append(["bolt sale", "screw sale", "banana sale"]) }
+  lines.grow_by(20, "washer")
+  lines
+}
