@@ -48,17 +48,43 @@ pub TooFewTokens is Shown {
   }
 }
 
+// The list's tokens that have no associations, once each, in the order of their bytes. Such a token
+// is like nothing, so it would come out odd whatever else was in the list.
+pub data EmptyProfiles { tokens: List<Text> }
+
+pub EmptyProfiles is Shown {
+  fn text(self) -> Text {
+    names = @tokens.map(token => "\"{token}\"").join(", ")
+    verb = if @tokens.size == 1 { "has" } else { "have" }
+    "{names} {verb} no associations to compare"
+  }
+}
+
 // What a group of tokens has of one context, with each profile scaled to a length of 1. These sums
 // give the group's mean similarities without comparing every token with every other.
 data Pool { members: List<TokenId> = [], weight: F64 = 0.0, pair_products: F64 = 0.0 }
 
 // Neither the list's order nor its repeats affect the verdict.
 pub fn Thesaurus.odd_one_out(self, tokens: [Str], max_contexts: Limit = 5) -> Verdict
-    fails LacksEvidence | TooFewTokens {
+    fails LacksEvidence | TooFewTokens | EmptyProfiles {
   claim (fails LacksEvidence) == any token in tokens { not @has_evidence(token) }
   claim if fails LacksEvidence(lack) { @reports_first(lack, tokens) }
   claim if every token in tokens { @has_evidence(token) } {
-    succeeds == has_three_different(tokens)
+    (fails TooFewTokens) == not has_three_different(tokens)
+  }
+
+  claim succeeds
+    == (has_three_different(tokens)
+      and every token in tokens { @has_evidence(token) and @has_association(token) })
+
+  claim if fails EmptyProfiles(empty) {
+    every token: Text {
+      empty.tokens.has(token) == (tokens.has(token) and not @has_association(token))
+    }
+  }
+
+  claim if fails EmptyProfiles(empty) {
+    empty.tokens.all_distinct(token => token) and empty.tokens.is_sorted()
   }
 
   claim if succeeds and result is :odd(outlier) {

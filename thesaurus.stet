@@ -127,6 +127,10 @@ pub spec fn Thesaurus.is_associated(self, token: Str, context: Context) -> Bool 
     and @counts.beats_chance(token, context)
 }
 
+pub spec fn Thesaurus.has_association(self, token: Str) -> Bool {
+  any context: Context { @is_associated(token, context) }
+}
+
 // The token was counted in this context exactly as often as the evidence says, and that's often
 // enough for an answer to rest on.
 pub spec fn Thesaurus.observed(self, token: Str, context: Context, evidence: Evidence) -> Bool {

@@ -66,6 +66,8 @@ pub fn profile(corpus: Corpus, token: Str) -> Map<Context, F64> {
   strengths
 }
 
+pub fn has_association(corpus: Corpus, token: Str) -> Bool { not profile(corpus, token).is_empty() }
+
 fn length_of(strengths: Map<Context, F64>) -> F64 {
   add_up(strengths.map((_, strength) => strength * strength)).sqrt()
 }

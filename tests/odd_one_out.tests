@@ -1,4 +1,4 @@
-import thesaurus { LacksEvidence, Options, Thesaurus, TooFewTokens }
+import thesaurus { EmptyProfiles, LacksEvidence, Options, Thesaurus, TooFewTokens }
 import ./model
 import ./samples {
   Corpus, Letter, Sample, after, before, cafe, counted, everything, is_close, spelled, split,
@@ -123,6 +123,26 @@ test "the odd one out matches the model" (sample: Sample) {
   check_verdict(corpus, model.evidenced_tokens(corpus))
 }
 
+test "any list is refused for its first fault, or else gets a verdict" (
+  sample: Sample,
+  letters: List<Letter>,
+) {
+  corpus = sample.corpus()
+  book = corpus.thesaurus()
+  list = letters.map(letter => "{letter.name}")
+  different = Set.of(list).keys().sorted()
+  empty = different.filter(token => not model.has_association(corpus, token))
+  if list.first_where(token => not model.has_evidence(corpus, token)) is some(rare) {
+    expect book.odd_one_out(list) fails LacksEvidence(lack) and lack.token == rare
+  } else if different.size < 3 {
+    expect book.odd_one_out(list) fails TooFewTokens(few) and few.count == different.size
+  } else if not empty.is_empty() {
+    expect book.odd_one_out(list) fails EmptyProfiles(refusal) and refusal.tokens == empty
+  } else {
+    expect book.odd_one_out(list) == book.odd_one_out(different)
+  }
+}
+
 test "the odd one out matches the model for a dozen tokens out of hundreds" {
   corpus = wide_corpus()
   groups = model.evidenced_tokens(corpus).chunks(27).map(group => copy group)
@@ -152,6 +172,14 @@ test "an odd one out with several contexts of its own matches the model" {
 fn check_verdict(corpus: Corpus, tokens: [Text]) {
   if tokens.size < 3 {
     expect corpus.thesaurus().odd_one_out(tokens) fails TooFewTokens { .. }
+    return
+  }
+
+  empty = tokens.filter(token => not model.has_association(corpus, token))
+  if not empty.is_empty() {
+    expect corpus.thesaurus().odd_one_out(tokens) fails EmptyProfiles(refusal)
+      and refusal.tokens == empty
+    check_verdict(corpus, tokens.filter(token => not empty.has(token)))
     return
   }
 
