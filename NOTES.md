@@ -5,7 +5,6 @@
 - **May a token be both a substitute and a companion?** Here it may, as in "salt and pepper", if it earns each place by that list's own evidence. Such a substitute is marked, so that a caller can drop it.
 - **How rare is too rare?** The spec gives no number. The caller chooses, and the default is fewer than 5 occurrences.
 - **What is chance?** Here it's what a token would see if each of its neighbors were drawn at random from all the other occurrences that were counted. No test of significance is applied, but by default a context that a token had only once is dropped.
-- **May a token with an empty profile be the odd one out?** Here it may. A token with enough occurrences but no association is like nothing, so it's called odd though little is known of it. The alternative is to report it as lacking evidence.
 - **Must batches be counted in separate runs?** Here they're merged in memory, and counts can't be saved. The alternative needs a format for them.
 
 ## Rules that must always hold
@@ -15,6 +14,8 @@
 4. Every context cited for a pair was observed with both tokens, as often as the citation says.
 5. No answer rests on an association that occurs only as often as chance, or less.
 6. Every substitute, companion and odd one out comes with a context that justifies it, unless I ask for none. An odd one out is never put down to a context that the whole list has alike.
+7. I get a verdict exactly when my list has three or more different tokens, and every token in it has evidence and at least one association.
+8. When a list is refused for empty profiles, the tokens named are exactly those of my list that have no associations.
 
 ## Other rules
 - Answers with equal scores are in the order of their tokens' bytes.

@@ -74,7 +74,7 @@ That's examples/events.stet. To try a file of your own, with a sequence on each 
 | `substitutes(token, limit = 10, max_contexts = 5)` | The most similar tokens, with the contexts that both have. One that's a companion too has `is_also_companion` set. |
 | `compare(first, second, max_contexts = 5)` | The same answer for a pair that you choose, which may share nothing. |
 | `companions(token, limit = 10, max_contexts = 5)` | The tokens that are near it more often than chance, with where they stand. |
-| `odd_one_out(tokens, max_contexts = 5)` | `:odd`, with the contexts that it has `:less` or `:more` of than the others, or `:tie` if several are equally odd. It fails with `TooFewTokens` unless three are different. |
+| `odd_one_out(tokens, max_contexts = 5)` | `:odd`, with the contexts that it has `:less` or `:more` of than the others, or `:tie` if several are equally odd. It fails with `TooFewTokens` unless three are different, and then with `EmptyProfiles` if any has no associations. That failure's `tokens` has all such tokens, so you can drop them and ask again. |
 | `associations(token)` | Its whole profile. |
 | `has_evidence(token)` | Whether it was seen often enough. If not, the five calls above fail with `LacksEvidence`. |
 
@@ -101,7 +101,8 @@ These hold for every call that returns.
 - **What's cited.** Every context cited for a substitute or a comparison is such an association of both tokens. Every one cited for a companion is an association of your token, with the companion as its neighbor. Each was seen exactly as often as is cited.
 - **Something is cited.** Unless `max_contexts` is 0, every substitute and companion cites a context, and so does every comparison whose similarity isn't 0. No answer cites more than `max_contexts`.
 - **Nothing is missed.** A list of substitutes or companions has no repeats, and is never longer than `limit`. If it's shorter, it has every other token with evidence that qualifies: for substitutes, by sharing an association with yours, and for companions, by being the neighbor in one.
-- **The odd one out.** A list whose tokens have evidence gets a verdict exactly when three of them are different, and the odd or tied tokens are from the list. A tie has no repeats, and is never of just one token. A context that it's said to have less of is an association of at least two of the others, and one that it's said to have more of is an association of its own.
+- **Which lists get a verdict.** A list gets one exactly when three of its tokens are different, and every token has evidence and at least one association. If they all have evidence, it fails with `TooFewTokens` exactly when fewer than three are different. `EmptyProfiles` names exactly the list's tokens that have no associations, once each, in the order of their bytes.
+- **The odd one out.** The odd or tied tokens are from the list. A tie has no repeats, and is never of just one token. A context that it's said to have less of is an association of at least two of the others, and one that it's said to have more of is an association of its own.
 
 ## What's checked on every call
 
@@ -117,4 +118,4 @@ The proofs stop at floats. So these are compared with a slow, plain model (tests
 
 Those tests also cover `shared_count`, `is_also_companion`, that `shared_by` leaves nobody out, that a tie isn't empty, and that an answer with no limit cites each of its contexts once.
 
-Other tests cover the defaults, which side is called `before`, `tokens`, `has_same_totals`, the order of ties and both sides of the margin for one. They also check that batches give the same answers to the last bit, find families that were planted in a noisy catalog, and run a million tokens. Scripts search for close calls in long lists, and check that a query doesn't take quadratic time on a very common token or a large vocabulary.
+Other tests cover the defaults, the failures' messages, which side is called `before`, `tokens`, `has_same_totals`, the order of ties and both sides of the margin for one. They also check that batches give the same answers to the last bit, find families that were planted in a noisy catalog, and run a million tokens. Scripts search for close calls in long lists, and check that a query doesn't take quadratic time on a very common token or a large vocabulary.

@@ -109,6 +109,9 @@ pub fn Thesaurus.odd_one_out(self, tokens: [Str], max_contexts: Limit = 5) -> Ve
     and tokens.has(@counts.token(ids[1]))
     and tokens.has(@counts.token(ids[2]))
 
+  unassociated = @without_associations(ids)
+  if not unassociated.is_empty() { fail EmptyProfiles { tokens: unassociated } }
+
   least_alike = @least_alike(ids)
   [odd] = least_alike else return :tie(@spellings(least_alike))
   :odd(@outlier(odd, ids.filter(id => id != odd), max_contexts))
@@ -127,6 +130,8 @@ fn Thesaurus.distinct_ids(self, tokens: [Str]) -> List<TokenId> {
       and every token in tokens { @counts.id_of(token) is some(id) and result.has(id) }
   }
 
+  claim if succeeds { @are_in_order(result) }
+
   var ids = Set<TokenId>()
   for at, token in tokens {
     invariant every done in 0..at { @counts.id_of(tokens[done]) is some(id) and ids.has(id) }
@@ -136,6 +141,24 @@ fn Thesaurus.distinct_ids(self, tokens: [Str]) -> List<TokenId> {
   }
 
   ids.keys().sorted_by(id => @counts.token(id))
+}
+
+fn Thesaurus.without_associations(self, ids: [TokenId]) -> List<Text> {
+  proved require every id in ids { id < @profiles.size and @has_evidence(@counts.token(id)) }
+  proved require ids.all_distinct(id => id) and @are_in_order(ids)
+  claim result.all_distinct(token => token) and result.is_sorted()
+  claim every token: Text {
+    result.has(token)
+      == (@counts.id_of(token) is some(id) and ids.has(id) and not @has_association(token))
+  }
+
+  prove every id in ids {
+    @profiles[id].contexts.is_empty() == not @has_association(@counts.token(id))
+  } by {
+    empty_profile_has_no_association(self, id)
+  }
+
+  @spellings(ids.filter(id => @profiles[id].contexts.is_empty()))
 }
 
 // The tokens with the lowest mean similarity to the rest.
@@ -318,6 +341,12 @@ pub spec fn Thesaurus.sets_apart(self, odd: Str, contexts: [Contrast]) -> Bool {
 
 pub spec fn has_three_different(tokens: [Str]) -> Bool {
   any a in tokens, b in tokens, c in tokens { a != b and a != c and b != c }
+}
+
+spec fn Thesaurus.are_in_order(self, ids: [TokenId]) -> Bool {
+  (every id in ids { id < @counts.vocabulary.size }) and every at in 0..ids.size, earlier in 0..at {
+    @counts.token(ids[earlier]) <= @counts.token(ids[at])
+  }
 }
 
 spec fn Thesaurus.are_shared_among(self, ids: [TokenId], contexts: [Contrast]) -> Bool {

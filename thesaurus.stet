@@ -155,3 +155,21 @@ proof fn profile_has_association(book: Thesaurus, id: TokenId, context: Context)
       distance: context.distance,
     })
 }
+
+proof fn empty_profile_has_no_association(book: Thesaurus, id: TokenId) {
+  require id < book.profiles.size
+  require book.has_evidence(book.counts.token(id))
+  claim book.profiles[id].contexts.is_empty() == not book.has_association(book.counts.token(id))
+
+  token = book.counts.token(id)
+  contexts = book.profiles[id].contexts
+  if not contexts.is_empty() {
+    prove book.is_associated(token, book.counts.context(contexts.key_at(0)))
+  }
+
+  prove every context: Context {
+    if book.is_associated(token, context) { not contexts.is_empty() }
+  } by {
+    profile_has_association(book, id, context)
+  }
+}

@@ -1,6 +1,6 @@
 // Checks that queries whose answers grow with the input don't take time that grows much faster.
 // They're timed against making their thesaurus, so the machine's speed doesn't matter.
-import thesaurus { Counts, Options, Thesaurus }
+import thesaurus { Counts, EmptyProfiles, Options, Thesaurus }
 
 const items = 100_000
 const everything = Int.max_value()
@@ -81,8 +81,19 @@ fn try_small_families() {
   })
 }
 
+// No token has a neighbor, so a list of them all is refused, and each is named.
+fn try_empty_profiles() {
+  trial = Trial(4 * items, 1, number => List.filled(5, "loner{number}"))
+  tokens = trial.book.counts.tokens()
+  trial.time("refusing all in one list", 1, (book, _) => {
+    _ = book.odd_one_out(tokens) catch EmptyProfiles(empty) { return empty.tokens == tokens }
+    false
+  })
+}
+
 fn main() {
   try_a_common_token(window: 1)
   try_a_common_token(window: everything)
   try_small_families()
+  try_empty_profiles()
 }

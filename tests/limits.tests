@@ -7,7 +7,7 @@ import ./samples { everything, thesaurus_of }
 fn pumps() -> Thesaurus {
   steps = List.filled_by(12, number => " step{number}").join("").repeat(6)
   lines = List.filled_by(12, number => "pump{number}{steps}")
-  thesaurus_of(lines + ["valve"], window: 72)
+  thesaurus_of(lines + ["valve leaks"], window: 72)
 }
 
 test "by default, there are 10 substitutes with 5 contexts each" {

@@ -22,7 +22,7 @@ test "the list's order and repeats don't matter" {
 }
 
 test "nobody is singled out from tokens that are all alike, all unlike, or in two pairs" {
-  book = thesaurus_of(["red car", "blue car", "teal car", "big box", "small box", "ping"])
+  book = thesaurus_of(["red car", "blue car", "teal car", "big box", "small box", "ping pong"])
   expect book.odd_one_out(["red", "blue", "teal"]) == :tie(["blue", "red", "teal"])
   expect book.odd_one_out(["red", "big", "ping"]) == :tie(["big", "ping", "red"])
   expect book.odd_one_out(["red", "blue", "big", "small"]) == :tie(["big", "blue", "red", "small"])

@@ -1,5 +1,6 @@
 // What an odd one out cites has to be a real difference between it and the others. These tests
 // don't depend on how the contexts are weighed.
+import thesaurus { EmptyProfiles }
 import ./model
 import ./samples { Corpus, Letter, Sample, everything, split }
 
@@ -29,6 +30,13 @@ test "what all the tokens have alike is never the reason" (
 }
 
 fn check_reasons(corpus: Corpus, tokens: [Text]) {
+  rest = tokens.filter(token => model.has_association(corpus, token))
+  if rest.size < tokens.size {
+    expect corpus.thesaurus().odd_one_out(tokens) fails EmptyProfiles { .. }
+    if rest.size >= 3 { check_reasons(corpus, rest) }
+    return
+  }
+
   :odd(outlier) = corpus.thesaurus().odd_one_out(tokens, everything) else return
   profile = model.profile(corpus, outlier.token)
   others = tokens.filter(token => token != outlier.token).map(token => model.profile(corpus, token))

@@ -1,6 +1,6 @@
 // Tests of all the answers together.
 import random
-import thesaurus { Counts, Thesaurus }
+import thesaurus { Counts, EmptyProfiles, Thesaurus }
 import ./samples {
   Corpus, Sample, after, before, counted, everything, is_close, thesaurus_of, wide_corpus,
 }
@@ -25,9 +25,13 @@ fn check_batches(corpus: Corpus) {
     expect batched.companions(token) == whole.companions(token)
   }
 
-  if tokens.size >= 3 {
-    expect batched.odd_one_out(tokens) == whole.odd_one_out(tokens)
+  empty = tokens.filter(token => whole.associations(token).is_empty())
+  if tokens.size >= 3 and not empty.is_empty() {
+    expect batched.odd_one_out(tokens) fails EmptyProfiles(refusal) and refusal.tokens == empty
   }
+
+  rest = tokens.filter(token => not empty.has(token))
+  if rest.size >= 3 { expect batched.odd_one_out(rest) == whole.odd_one_out(rest) }
 }
 
 test "contexts of equal weight are in the order of their side, distance and bytes" {
@@ -48,7 +52,7 @@ test "contexts of equal weight are in the order of their side, distance and byte
 }
 
 test "an odd one out's contexts of equal weight are in that order too, whoever shares them" {
-  var lines: List<Text> = ["ping"], list: List<Text> = ["ping"]
+  var lines: List<Text> = ["ping pong"], list: List<Text> = ["ping"]
   for number in 0..2 {
     lines.append([
       "a{number} w p{number}",
@@ -65,7 +69,7 @@ test "an odd one out's contexts of equal weight are in that order too, whoever s
 }
 
 test "rounding never takes a similarity past 1" {
-  var lines: List<Text> = ["ping"], rare = List<Text>()
+  var lines: List<Text> = ["ping pong"], rare = List<Text>()
   for number in 0..each(1..8) { lines.append(["a x{number}", "b x{number}"]) }
 
   // These weaken all of b's contexts alike, so the two profiles stay in proportion.
