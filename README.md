@@ -57,6 +57,8 @@ That's examples/events.stet. To try a file of your own, with a sequence on each 
     stet build examples/explore.stet -o tmp/explore
     tmp/explore --window 2 FILE TOKEN...
 
+It names any tokens that lack evidence or have no associations, and gives the odd one out of the rest if three different tokens remain.
+
 ## Calls
 
 | Counting | |

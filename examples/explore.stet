@@ -1,7 +1,7 @@
 // Tries the package on a file of your own.
 import cli
 import io
-import thesaurus { Context, Counts, Distance, Thesaurus }
+import thesaurus { Context, Counts, Distance, EmptyProfiles, Thesaurus }
 
 // Shows each token's substitutes and companions, and the odd one out if there are three or more.
 data Explore {
@@ -24,7 +24,13 @@ fn main() -> u8 {
   }
 
   known = Set.of(explore.tokens.filter(token => book.has_evidence(token)))
-  if known.size >= 3 { print_odd_one_out(book, known.keys()) }
+  var empty = List<Text>(), rest = List<Text>()
+  for token in known.keys().sorted() {
+    if book.associations(token).is_empty() { empty.push(token) } else { rest.push(token) }
+  }
+
+  if not empty.is_empty() { Console.print("{EmptyProfiles { tokens: empty }}") }
+  if rest.size >= 3 { print_odd_one_out(book, rest) }
   0
 }
 
