@@ -36,3 +36,15 @@ test "an empty profile is named even if too few tokens remain for a verdict" wit
   expect printed.last() == `"rivet" has no associations to compare`
   expect not printed.has("The odd one out")
 }
+
+fn five_each(lines: [Text]) -> List<Text> { lines.flat_map(line => List.filled(5, line)) }
+
+test "it says whether the odd one has more or less of a context" with scenarios {
+  only_car = five_each(["the cat", "the dog", "the car drives"])
+  expect explored(only_car, "cat dog car").last()
+    == "  car                    0.39  has more of drives (1 after)"
+
+  all_but_car = five_each(["the cat drives", "the dog drives", "the car"])
+  expect explored(all_but_car, "cat dog car").last()
+    == "  car                    0.57  has less of drives (1 after)"
+}
