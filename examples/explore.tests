@@ -1,5 +1,5 @@
 import server/scenarios { run_command }
-import ../tests/samples { hardware }
+import ../tests/samples { Letter, hardware, thesaurus_of }
 
 // Runs the explorer on those lines with a window of 1, and returns the lines that it prints.
 fn explored(lines: [Text], tokens: Str) -> List<Text> {
@@ -47,4 +47,24 @@ test "it says whether the odd one has more or less of a context" with scenarios 
   all_but_car = five_each(["the cat drives", "the dog drives", "the car"])
   expect explored(all_but_car, "cat dog car").last()
     == "  car                    0.57  has less of drives (1 after)"
+}
+
+type Noun = cat | dog | car
+data Mention { noun: Noun, next: Letter }
+
+test "each reason is printed with its own direction" (mentions: List<Mention>) with scenarios {
+  lines = Noun.all.map(noun => "the {noun.name}")
+    + mentions.map(mention => "the {mention.noun.name} {mention.next.name}")
+  row = explored(five_each(lines), "cat dog car").last() else panic("expected a verdict")
+  match thesaurus_of(lines, window: 1).odd_one_out(["cat", "dog", "car"], max_contexts: 3) {
+    :tie(tied) => expect row == "  is a tie between {tied.join(", ")}"
+    :odd(odd) => {
+      reasons = odd.contexts.map(cited => match cited.outlier_has {
+        :more => "has more of {cited.context}"
+        :less => "has less of {cited.context}"
+      })
+
+      expect row.starts_with("  {odd.token} ") and row.ends_with("  {reasons.join(", ")}")
+    }
+  }
 }
