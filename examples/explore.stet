@@ -1,7 +1,7 @@
 // Tries the package on a file of your own.
 import cli
 import io
-import thesaurus { Context, Counts, Distance, EmptyProfiles, Thesaurus }
+import thesaurus { Counts, Distance, EmptyProfiles, Thesaurus }
 
 // Shows each token's substitutes and companions, and the odd one out if there are three or more.
 data Explore {
@@ -38,24 +38,26 @@ fn print_entry(book: Thesaurus, token: Str) {
   substitutes = book.substitutes(token, limit: 5, max_contexts: 3)
   Console.print("Substitutes for {token}")
   for each in substitutes {
-    print_row(each.token, each.similarity, each.contexts.map(cited => cited.context))
+    print_row(each.token, each.similarity, each.contexts.map(cited => "{cited.context}"))
   }
 
   Console.print("Companions of {token}")
   for each in book.companions(token, limit: 5, max_contexts: 3) {
-    print_row(each.token, each.score, each.contexts.map(cited => cited.context))
+    print_row(each.token, each.score, each.contexts.map(cited => "{cited.context}"))
   }
 }
 
 fn print_odd_one_out(book: Thesaurus, tokens: [Str]) {
   Console.print("The odd one out")
   match book.odd_one_out(tokens, max_contexts: 3) {
-    :odd(odd) => print_row(odd.token, odd.similarity, odd.contexts.map(cited => cited.context))
+    :odd(odd) => {
+      reasons = odd.contexts.map(cited => "has {cited.outlier_has} of {cited.context}")
+      print_row(odd.token, odd.similarity, reasons)
+    }
     :tie(tied) => Console.print("  is a tie between {tied.join(", ")}")
   }
 }
 
-fn print_row(token: Str, score: F64, contexts: [Context]) {
-  cited = contexts.map(context => "{context}").join(", ")
-  Console.print("  {token.pad_end(16)} {score.to_fixed(2).pad_start(10)}  {cited}")
+fn print_row(token: Str, score: F64, reasons: [Text]) {
+  Console.print("  {token.pad_end(16)} {score.to_fixed(2).pad_start(10)}  {reasons.join(", ")}")
 }

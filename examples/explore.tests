@@ -18,7 +18,7 @@ test "a token with an empty profile is named, and the rest are judged" with scen
   expect explored(hardware(), "bolt screw rivet banana").last_items(3) == [
     `"rivet" has no associations to compare`,
     "The odd one out",
-    "  banana                 0.55  steel (1 before)",
+    "  banana                 0.55  has less of steel (1 before)",
   ]
 }
 
@@ -27,7 +27,7 @@ test "rare tokens and empty profiles are left out together" with scenarios {
     `"nail" lacks evidence: it has 1 occurrence, and needs 5`,
     `"rivet", "washer" have no associations to compare`,
     "The odd one out",
-    "  banana                 0.55  steel (1 before)",
+    "  banana                 0.55  has less of steel (1 before)",
   ]
 }
 
