@@ -1,12 +1,5 @@
 # Notes
 
-## Open questions about the spec
-- **What does a companion cite?** "Every context cited for a pair was observed with both tokens" is plain for substitutes: each token had that neighbor, on that side, at that distance. Companions needn't share a neighbor, so a companion cites the sides and distances at which the two were seen together.
-- **May a token be both a substitute and a companion?** Here it may, as in "salt and pepper", if it earns each place by that list's own evidence. Such a substitute is marked, so that a caller can drop it.
-- **How rare is too rare?** The spec gives no number. The caller chooses, and the default is fewer than 5 occurrences.
-- **What is chance?** Here it's what a token would see if each of its neighbors were drawn at random from all the other occurrences that were counted. No test of significance is applied, but by default a context that a token had only once is dropped.
-- **Must batches be counted in separate runs?** Here they're merged in memory, and counts can't be saved. The alternative needs a format for them.
-
 ## Rules that must always hold
 1. My tokens are only neighbors if they were in the same sequence, within my window, and each is counted on its own side at its own distance.
 2. However I split my sequences into batches, I get exactly the same totals, and so the same answers.
@@ -18,6 +11,8 @@
 8. When a list is refused for empty profiles, the tokens named are exactly those of my list that have no associations.
 
 ## Other rules
+- Batches are merged within one run. Counts can't be saved.
+- Companions needn't share a neighbor. For rule 4, a companion cites the sides and distances at which the two tokens were seen together.
 - Answers with equal scores are in the order of their tokens' bytes.
 - Contexts of equal weight are in the order of their side (before, then after), their distance and their neighbor's bytes.
 - A token that lacks evidence can still be the neighbor in another token's context.
