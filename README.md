@@ -120,4 +120,4 @@ The proofs stop at floats. So these are compared with a slow, plain model (tests
 
 Those tests also cover `shared_count`, `is_also_companion`, that `shared_by` leaves nobody out, that a tie isn't empty, and that an answer with no limit cites each of its contexts once.
 
-Other tests cover the defaults, the failures' messages, which side is called `before`, `tokens`, `has_same_totals`, the order of ties and both sides of the margin for one. They also check the explorer's verdicts and that batches give the same answers to the last bit, find families that were planted in a noisy catalog, and run a million tokens. Scripts search for close calls in long lists, and check that a query doesn't take quadratic time on a very common token or a large vocabulary.
+Other tests cover the defaults, the failures' messages, the explorer's verdicts, which side is called `before`, `tokens`, `has_same_totals`, the order of ties and both sides of the margin for one. They also check that batches give the same answers to the last bit, find families that were planted in a noisy catalog, and run a million tokens. Scripts search for close calls in long lists, and check that a query doesn't take quadratic time on a very common token or a large vocabulary.
