@@ -9,6 +9,9 @@
 6. Every substitute, companion and odd one out comes with a context that justifies it, unless I ask for none. An odd one out is never put down to a context that the whole list has alike.
 7. I get a verdict exactly when my list has three or more different tokens, and every token in it has evidence and at least one association.
 8. When a list is refused for empty profiles, the tokens named are exactly those of my list that have no associations.
+9. Every group is sound. It has two or more members, which all have evidence and share enough associations at once. Every two of them reach my least similarity, to within 1e-9, aren't in the same list to keep apart, and aren't companions in either direction unless I allow that.
+10. Every token that I supplied is in exactly one place: one group, the list of those with no group, or the list of those that lack evidence.
+11. Every context cited for a group was observed with each member, as often as it says.
 
 ## Other rules
 - Batches are merged within one run. Counts can't be saved.
@@ -20,3 +23,5 @@
 - If several of a query's tokens lack evidence, the first is reported, even in a list that's also too short.
 - A list's order and repeats don't affect its odd one out. Mean similarities within 1e-9 of the lowest are a tie.
 - A token with enough occurrences and an empty profile has no substitutes or companions. Its similarity to anything is 0, even to itself.
+- The margin of 1e-9 only applies to reaching the least similarity. For grouping, two pairs are tied only if their similarities are exactly equal.
+- The explorer's `--keep-apart` takes one list each time, with spaces between its tokens. Without `--groups`, the settings are still checked, but change nothing.
