@@ -4,8 +4,9 @@
 
 pub module
 
-part substitutes, companions, odd_one_out
+part substitutes, companions, odd_one_out, groups
 
+import ./clusters { Cluster, Clusters, Rules }
 import ./counting { ContextKey, TokenId }
 import ./profiles { Profile }
 import ./sums { Sums }

@@ -1,5 +1,5 @@
 import server/scenarios { run_command }
-import ../tests/samples { Letter, hardware, thesaurus_of }
+import ../tests/samples { Letter, five_each, hardware, thesaurus_of }
 
 // Runs the explorer on those lines with a window of 1, and returns the lines that it prints.
 fn explored(lines: [Text], tokens: Str) -> List<Text> {
@@ -36,8 +36,6 @@ test "an empty profile is named even if too few tokens remain for a verdict" wit
   expect printed.last() == `"rivet" has no associations to compare`
   expect not printed.has("The odd one out")
 }
-
-fn five_each(lines: [Text]) -> List<Text> { lines.flat_map(line => List.filled(5, line)) }
 
 test "it says whether the odd one has more or less of a context" with scenarios {
   only_car = five_each(["the cat", "the dog", "the car drives"])

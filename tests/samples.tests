@@ -128,3 +128,17 @@ pub fn hardware() -> List<Text> {
   lines.grow_by(20, "washer")
   lines
 }
+
+pub fn five_each(lines: [Text]) -> List<Text> { lines.flat_map(line => List.filled(5, line)) }
+
+// It has a family of fasteners and one of fruit. Washer has no context, and nail is rare.
+pub fn catalog() -> List<Text> {
+  five_each([
+    "steel screw m8",
+    "steel bolt m8",
+    "steel stud m8",
+    "ripe banana bunch",
+    "ripe plantain bunch",
+    "washer",
+  ]) + ["steel screw m8", "steel nail"]
+}

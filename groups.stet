@@ -1,0 +1,113 @@
+// Groups divide the whole vocabulary into sets of tokens that can all stand in for each other.
+part of thesaurus
+
+// A similarity that falls short of the least by this much may do so only by rounding.
+const similarity_margin = 1e-9
+
+pub type Similarity = F64 where 0.0 <= it <= 1.0
+
+// Which tokens may share a group.
+pub data GroupSettings {
+  // Every two members have to be this similar.
+  min_similarity: Similarity = 0.5,
+  // This many contexts have to be associations of all the members at once.
+  min_shared_contexts: Threshold = 2,
+  // Whether a member may be a companion of another, as pepper may be of salt.
+  allow_companions: Bool = false,
+  // No two members are in the same one of these lists.
+  keep_apart: List<List<Text>> = [],
+}
+
+pub data Group {
+  // There are two or more, with the most frequent first.
+  members: List<Text>,
+  // That of its least similar pair.
+  similarity: F64,
+  // How many contexts all the members share.
+  shared_count: Int,
+}
+
+pub fn Group.headword(self) -> Str { @members[0] }
+
+// Every token that was supplied is in just one place. The lists are in the order of their tokens'
+// bytes, and the groups in that of their headwords'.
+pub type Grouping {
+  pub readonly groups: List<Group>,
+  // The tokens that have evidence, but no group.
+  pub readonly ungrouped: List<Text>,
+  pub readonly lacking_evidence: List<Text>,
+}
+
+pub Grouping is Equal
+
+// Starts with each token alone, goes through the pairs from the most similar down, and joins the
+// groups of each pair's tokens if the result is sound.
+pub fn Thesaurus.groups(self, settings: GroupSettings = GroupSettings {}) -> Grouping {
+  rules = Rules {
+    profiles: @profiles,
+    apart_lists: @lists_by_token(settings.keep_apart),
+    min_similarity: settings.min_similarity - similarity_margin,
+    min_shared_contexts: settings.min_shared_contexts,
+    allow_companions: settings.allow_companions,
+  }
+
+  var groups = List<Group>(), ungrouped = List<Text>(), lacking_evidence = List<Text>()
+  for cluster in @join_pairs(rules).all {
+    match cluster.members {
+      [] => {}
+      [id] => {
+        token = @counts.token(id)
+        if @has_evidence(token) { ungrouped.push(token) } else { lacking_evidence.push(token) }
+      }
+      else => groups.push(@group(cluster))
+    }
+  }
+
+  groups.sort_by(group => group.headword())
+  ungrouped.sort()
+  lacking_evidence.sort()
+  Grouping { groups, ungrouped, lacking_evidence }
+}
+
+// The positions of the lists that each token is in, by its id.
+fn Thesaurus.lists_by_token(self, lists: [List<Text>]) -> List<Set<Int>> {
+  var found = List.filled(@profiles.size, Set<Int>())
+  for at, list in lists {
+    for token in list {
+      if @counts.id_of(token) is some(id) { found[id].add(at) }
+    }
+  }
+
+  found
+}
+
+fn Thesaurus.join_pairs(self, rules: Rules) -> Clusters {
+  var pairs = List<(TokenId, TokenId)>()
+  for at in 0..@profiles.size {
+    id = TokenId(at)
+    for other in @most_similar(id) {
+      if @counts.token(id) < @counts.token(other) { pairs.push((id, other)) }
+    }
+  }
+
+  pairs.sort_by(
+    ((lesser, greater)) => (
+      -@profiles[lesser].similarity(@profiles[greater]),
+      @counts.token(lesser),
+      @counts.token(greater),
+    )
+  )
+
+  var joined = Clusters(rules)
+  for (lesser, greater) in pairs { joined.join_if_sound(lesser, greater, rules) }
+  joined
+}
+
+fn Thesaurus.group(self, cluster: Cluster) -> Group {
+  ids = cluster.members.sorted_by(id => (-@counts.vocabulary.value_at(id), @counts.token(id)))
+  Group {
+    members: @spellings(ids),
+    similarity: cluster.similarity,
+    shared_count: cluster.shared.size,
+  }
+}

@@ -1,0 +1,98 @@
+import thesaurus { GroupSettings, Grouping, Similarity, Thesaurus, Threshold }
+import ./samples { catalog, counted, five_each, split }
+
+fn book_of(lines: [Text]) -> Thesaurus { Thesaurus(counted(split(lines), 1)) }
+
+fn summary(grouping: Grouping) -> List<Text> {
+  grouping.groups.map(group => "{group.members.join(" ")} {group.similarity.to_fixed(4)}")
+}
+
+fn apart(lists: [Str]) -> GroupSettings { GroupSettings { keep_apart: split(lists) } }
+
+fn at_least(min_similarity: Similarity) -> GroupSettings { GroupSettings { min_similarity } }
+
+test "a catalog is divided into groups, tokens with none and tokens that lack evidence" {
+  book = book_of(catalog())
+  grouping = book.groups()
+  expect summary(grouping) == ["banana plantain 1.0000", "screw bolt stud 1.0000"]
+  expect grouping.groups.map(group => group.headword()) == ["banana", "screw"]
+  expect grouping.groups.map(group => group.shared_count) == [2, 2]
+  expect grouping.ungrouped == ["bunch", "m8", "ripe", "steel", "washer"]
+  expect grouping.lacking_evidence == ["nail"]
+  expect book.groups(at_least(1.0)) == grouping
+}
+
+test "with nothing counted, all three lists are empty" {
+  grouping = book_of([]).groups()
+  expect grouping.groups == [] and grouping.ungrouped == [] and grouping.lacking_evidence == []
+}
+
+test "tokens are only kept apart if they're in the same list" {
+  book = book_of(catalog())
+  grouping = book.groups(apart(["bolt screw nail anvil"]))
+  expect summary(grouping) == ["banana plantain 1.0000", "bolt stud 1.0000"]
+  expect grouping.ungrouped == ["bunch", "m8", "ripe", "screw", "steel", "washer"]
+  expect grouping.lacking_evidence == ["nail"]
+  expect book.groups(apart(["bolt washer bolt", "washer screw", ""])) == book.groups()
+}
+
+test "a group needs enough shared contexts" {
+  expect book_of(catalog()).groups(GroupSettings { min_shared_contexts: 3 }).groups == []
+
+  cars = book_of(five_each(["red car", "blue car"]))
+  expect cars.groups().groups == []
+  expect summary(cars.groups(GroupSettings { min_shared_contexts: 1 })) == ["blue red 1.0000"]
+}
+
+test "the most similar pair goes first, and tied ones go in the order of their bytes" {
+  lines =
+    five_each(["cold ale please", "cold beer please", "dry beer tonight", "dry cider tonight"])
+  book = book_of(each(lines, lines.reversed()))
+  expect summary(book.groups()) == ["beer ale 0.7071"]
+  expect summary(book.groups(apart(["ale beer"]))) == ["beer cider 0.7071"]
+  expect summary(book_of(lines + ["dry beer tonight"]).groups()) == ["beer cider 0.7350"]
+}
+
+test "the contexts have to be shared by all the members at once" {
+  book = book_of(five_each(["a x b", "a y b", "c y d", "c z d", "e x f", "e z f"]))
+  expect summary(book.groups()) == ["x y 0.5000"]
+}
+
+// Y is as similar to x as to z, and those two are much less alike.
+fn chain() -> Thesaurus {
+  book_of(five_each(["a x b", "a y b", "a z b", "c x d", "e z f"]))
+}
+
+test "every two members have to be similar enough" {
+  expect chain().groups().groups == []
+  expect summary(chain().groups(at_least(0.4))) == ["x y 0.4112"]
+  expect summary(chain().groups(at_least(each(0.15, 0.0)))) == ["x z y 0.1691"]
+}
+
+test "falling short of the least similarity by 1e-9 counts as reaching it, and by more doesn't" {
+  book = chain()
+  closest = book.compare("x", "y").similarity
+  expect summary(book.groups(at_least(closest + 1e-9))) == ["x y 0.4112"]
+  expect summary(book.groups(at_least(closest + 1.001e-9))) == []
+
+  furthest = book.compare("x", "z").similarity
+  expect summary(book.groups(at_least(furthest + 1e-9))) == ["x z y 0.1691"]
+  expect summary(book.groups(at_least(furthest + 1.001e-9))) == ["x y 0.4112"]
+}
+
+test "companions in either direction only share a group if that's allowed" {
+  spice = each("pepper", "sumac")
+  book = book_of(
+    five_each(["add salt now", "add {spice} now", "salt"]) + ["salt {spice}", "salt {spice}"]
+  )
+  expect book.compare("salt", spice).is_also_companion
+  expect not book.compare(spice, "salt").is_also_companion
+  expect book.groups().groups == []
+  expect summary(book.groups(GroupSettings { allow_companions: true })) == ["salt {spice} 0.9277"]
+}
+
+test "settings out of range are refused" {
+  expect Similarity.of(each(-1e-12, 1.0 + 1e-12, F64.infinity(), 0.0 / 0.0)) is none
+  expect Similarity.of(each(0.0, 1.0)) is not none
+  expect Threshold.of(each(0, -1)) is none
+}
