@@ -16,7 +16,7 @@ internal data Rules {
 // A sound group, a token alone, or nothing if its members have moved to another.
 internal data Cluster {
   members: List<TokenId> = [],
-  // The contexts that are in every member's profile.
+  // The contexts that are in every member's profile, in the order that they all have them.
   shared: Set<ContextKey> = Set(),
   // The lists to keep apart that any member is in.
   apart_lists: Set<Int> = Set(),

@@ -18,12 +18,21 @@ pub data GroupSettings {
   keep_apart: List<List<Text>> = [],
 }
 
+// A context that all of a group's members have more often than chance.
+pub data GroupContext {
+  context: Context,
+  // For each member, in the group's order.
+  evidence: List<Evidence>,
+}
+
 pub data Group {
   // There are two or more, with the most frequent first.
   members: List<Text>,
   // That of its least similar pair.
   similarity: F64,
-  // How many contexts all the members share.
+  // The best of the contexts that all the members share, by their weakest member's strength.
+  contexts: List<GroupContext>,
+  // How many they share, including any that were cut from that list.
   shared_count: Int,
 }
 
@@ -42,7 +51,11 @@ pub Grouping is Equal
 
 // Starts with each token alone, goes through the pairs from the most similar down, and joins the
 // groups of each pair's tokens if the result is sound.
-pub fn Thesaurus.groups(self, settings: GroupSettings = GroupSettings {}) -> Grouping {
+pub fn Thesaurus.groups(
+  self,
+  settings: GroupSettings = GroupSettings {},
+  max_contexts: Limit = 5,
+) -> Grouping {
   rules = Rules {
     profiles: @profiles,
     apart_lists: @lists_by_token(settings.keep_apart),
@@ -59,7 +72,7 @@ pub fn Thesaurus.groups(self, settings: GroupSettings = GroupSettings {}) -> Gro
         token = @counts.token(id)
         if @has_evidence(token) { ungrouped.push(token) } else { lacking_evidence.push(token) }
       }
-      else => groups.push(@group(cluster))
+      else => groups.push(@group(cluster, max_contexts))
     }
   }
 
@@ -103,11 +116,29 @@ fn Thesaurus.join_pairs(self, rules: Rules) -> Clusters {
   joined
 }
 
-fn Thesaurus.group(self, cluster: Cluster) -> Group {
+fn Thesaurus.group(self, cluster: Cluster, max_contexts: Limit) -> Group {
   ids = cluster.members.sorted_by(id => (-@counts.vocabulary.value_at(id), @counts.token(id)))
+
+  // Ties stay in the order that every profile has its contexts in.
+  var ranked = cluster.shared.map(key => (key, @weakest_strength(ids, key)))
+  ranked.sort_by(((_, strength)) => -strength)
   Group {
     members: @spellings(ids),
     similarity: cluster.similarity,
+    contexts: ranked.first_items(max_contexts).map(((key, _)) => @group_context(ids, key)),
     shared_count: cluster.shared.size,
+  }
+}
+
+fn Thesaurus.weakest_strength(self, ids: [TokenId], key: ContextKey) -> F64 {
+  var weakest = F64.infinity()
+  for id in ids { weakest = min(weakest, @profiles[id].contexts[key].strength) }
+  weakest
+}
+
+fn Thesaurus.group_context(self, ids: [TokenId], key: ContextKey) -> GroupContext {
+  GroupContext {
+    context: @counts.context(key),
+    evidence: ids.map(id => @profiles[id].contexts[key]),
   }
 }

@@ -1,7 +1,7 @@
-import thesaurus { GroupSettings, Grouping, Similarity, Thesaurus, Threshold }
-import ./samples { catalog, counted, five_each, split }
+import thesaurus { Group, GroupSettings, Grouping, Similarity, Thesaurus, Threshold }
+import ./samples { catalog, counted, everything, five_each, split }
 
-fn book_of(lines: [Text]) -> Thesaurus { Thesaurus(counted(split(lines), 1)) }
+fn book_of(lines: [Str]) -> Thesaurus { Thesaurus(counted(split(lines), 1)) }
 
 fn summary(grouping: Grouping) -> List<Text> {
   grouping.groups.map(group => "{group.members.join(" ")} {group.similarity.to_fixed(4)}")
@@ -95,4 +95,57 @@ test "settings out of range are refused" {
   expect Similarity.of(each(-1e-12, 1.0 + 1e-12, F64.infinity(), 0.0 / 0.0)) is none
   expect Similarity.of(each(0.0, 1.0)) is not none
   expect Threshold.of(each(0, -1)) is none
+}
+
+fn citations(group: Group) -> List<Text> {
+  group.contexts.map(
+    cited => "{cited.context}: {cited.evidence.map(each => "{each.times}").join(" ")}"
+  )
+}
+
+test "a group cites its shared contexts, with each member's evidence" {
+  expect book_of(catalog()).groups().groups.map(group => citations(group)) == [
+    ["ripe (1 before): 5 5", "bunch (1 after): 5 5"],
+    ["m8 (1 after): 6 5 5", "steel (1 before): 6 5 5"],
+  ]
+}
+
+test "a merged batch can change a group's members and their order" {
+  var counts = copy book_of(catalog()).counts
+  batch = List.filled(4, "steel nail m8") + List.filled(2, "steel stud m8")
+  counts.merge(counted(split(batch), 1))
+  grouping = Thesaurus(counts).groups()
+  expect grouping.groups[1].members == ["stud", "screw", "bolt", "nail"]
+  expect citations(grouping.groups[1]).has("m8 (1 after): 7 6 5 4")
+  expect grouping.lacking_evidence == []
+}
+
+test "a context is ranked by its weakest member, and not by its headword or its strongest" {
+  lines: List<Text> = List.filled(9, "x uneven")
+    + List.filled(2, "y uneven")
+    + List.filled(6, "even")
+    + five_each(["x even", "y even", "y alone"])
+  grouping = book_of(lines + List.filled(100, "filler")).groups(at_least(0.4))
+  group = try grouping.groups.first_where(each => each.headword() == "x")
+  expect citations(group) == ["even (1 after): 5 5", "uneven (1 after): 9 2"]
+}
+
+test "the limit is 5 by default, and only cuts the contexts, whose ties are in the usual order" {
+  lines = five_each(["x z tea t r", "w y tea s q", "x z chai t r", "w y chai s q"])
+  book = Thesaurus(counted(split(lines), 2))
+  whole = book.groups(max_contexts: everything)
+  expect whole.groups[0].members == ["chai", "tea"]
+  expect whole.groups[0].contexts.map(cited => cited.context.neighbor).join("") == "yzwxstqr"
+  expect book.groups().groups[0].contexts.size == 5
+
+  most = each(0, 1, 7, 8, 9)
+  expect book.groups(max_contexts: most).groups
+    == whole.groups.map(group => Group { ..group, contexts: group.contexts.first_items(most) })
+}
+
+test "with a limit of 0, the catalog has the same groups and cites nothing" {
+  book = book_of(catalog())
+  bare = book.groups(max_contexts: 0)
+  expect bare.groups == book.groups().groups.map(group => Group { ..group, contexts: [] })
+  expect bare.ungrouped == book.groups().ungrouped and bare.lacking_evidence == ["nail"]
 }
