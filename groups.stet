@@ -45,6 +45,11 @@ pub type Grouping {
   // The tokens that have evidence, but no group.
   pub readonly ungrouped: List<Text>,
   pub readonly lacking_evidence: List<Text>,
+  // Where each member's group is.
+  positions: Map<Text, Int>,
+  // With these, a lookup can report a lack of evidence without the thesaurus.
+  occurrences: Map<Text, Int>,
+  min_occurrences: Threshold,
 }
 
 pub Grouping is Equal
@@ -79,7 +84,36 @@ pub fn Thesaurus.groups(
   groups.sort_by(group => group.headword())
   ungrouped.sort()
   lacking_evidence.sort()
-  Grouping { groups, ungrouped, lacking_evidence }
+  Grouping {
+    positions: index_members(groups),
+    groups,
+    ungrouped,
+    lacking_evidence,
+    occurrences: @counts.vocabulary,
+    min_occurrences: @options.min_occurrences,
+  }
+}
+
+// The token's group, or none if it has evidence but no group. The group is lent, and not copied.
+pub fn Grouping.group_of(self, token: Str) -> read Group? fails LacksEvidence {
+  from self
+
+  if @positions.get(token) is some(at) { return @groups[at] }
+  occurrences = @occurrences.get(token) else 0
+  if occurrences < @min_occurrences {
+    fail LacksEvidence { token, occurrences, needed: @min_occurrences }
+  }
+
+  none
+}
+
+fn index_members(groups: [Group]) -> Map<Text, Int> {
+  var positions = Map<Text, Int>()
+  for at, group in groups {
+    for member in group.members { positions[member] = at }
+  }
+
+  positions
 }
 
 // The positions of the lists that each token is in, by its id.

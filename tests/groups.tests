@@ -1,4 +1,4 @@
-import thesaurus { Group, GroupSettings, Grouping, Similarity, Thesaurus, Threshold }
+import thesaurus { Group, GroupSettings, Grouping, LacksEvidence, Similarity, Thesaurus, Threshold }
 import ./samples { catalog, counted, everything, five_each, split }
 
 fn book_of(lines: [Str]) -> Thesaurus { Thesaurus(counted(split(lines), 1)) }
@@ -148,4 +148,17 @@ test "with a limit of 0, the catalog has the same groups and cites nothing" {
   bare = book.groups(max_contexts: 0)
   expect bare.groups == book.groups().groups.map(group => Group { ..group, contexts: [] })
   expect bare.ungrouped == book.groups().ungrouped and bare.lacking_evidence == ["nail"]
+}
+
+test "looking a token up gives its group, or none, or fails for lack of evidence" {
+  grouping = book_of(catalog()).groups()
+  expect grouping.group_of("stud")?.headword() == "screw"
+  expect grouping.group_of("banana") == grouping.groups[0]
+  expect grouping.group_of("washer") is none
+  expect grouping.group_of("nail") fails LacksEvidence { token: "nail", occurrences: 1, needed: 5 }
+  expect grouping.group_of("anvil") fails LacksEvidence {
+    token: "anvil",
+    occurrences: 0,
+    needed: 5,
+  }
 }
