@@ -1,6 +1,6 @@
 // A slow, plain version of the package. It scans the sequences for every answer, and calls none of
 // the package's code.
-import thesaurus { Amount, Context, Side }
+import thesaurus { Amount, Context, GroupSettings, Side }
 import ./samples { Corpus, Sequences, is_close }
 
 pub fn occurrences(sequences: Sequences, token: Str) -> Int {
@@ -155,6 +155,68 @@ fn leads(
     (context, first) => (context, first - multiple * (seconds.get(context) else 0.0))
   )
   Map.of_pairs(all.filter(((_, lead)) => lead > 0.0 and not is_close(lead, 0.0)))
+}
+
+pub type Profiles = Map<Text, Map<Context, F64>>
+
+// The last bit of a similarity can decide who is grouped, so the caller supplies those that
+// comparing each two tokens gives.
+pub type Similarities = Map<Text, Map<Text, F64>>
+
+// Divides up the tokens that have evidence. One that has no group is in a list by itself.
+pub fn divide(
+  profiles: Profiles,
+  similarities: Similarities,
+  settings: GroupSettings,
+) -> List<List<Text>> {
+  var pairs = List<(F64, Str, Str)>()
+  for lesser, row in similarities {
+    for greater, value in row {
+      if lesser < greater { pairs.push((-value, lesser, greater)) }
+    }
+  }
+
+  var parts = profiles.keys().map(token => List.filled(1, "{token}"))
+  for (_, lesser, greater) in pairs.sorted_by(pair => pair) {
+    joined = parts.filter(part => part.has(lesser) or part.has(greater)).flat_map(part => part)
+    if is_sound(joined, profiles, similarities, settings) {
+      parts.retain(part => not joined.has(part[0]))
+      parts.push(joined)
+    }
+  }
+
+  parts
+}
+
+fn is_sound(
+  members: [Text],
+  profiles: Profiles,
+  similarities: Similarities,
+  settings: GroupSettings,
+) -> Bool {
+  if common_contexts(members, profiles).size < settings.min_shared_contexts { return false }
+  for first in members {
+    for second in members {
+      if first == second { continue }
+      is_companion = profiles[first].any((context, _) => context.neighbor == second)
+      if is_companion and not settings.allow_companions { return false }
+      if similarities[first][second] < settings.min_similarity - 1e-9 { return false }
+      if settings.keep_apart.any(list => list.has(first) and list.has(second)) { return false }
+    }
+  }
+
+  true
+}
+
+// The contexts that all the members have, each with its weakest member's strength.
+pub fn common_contexts(members: [Text], profiles: Profiles) -> Map<Context, F64> {
+  var common = Map<Context, F64>()
+  for context, _ in profiles[members[0]] {
+    strengths = members.filter_map(member => profiles[member].get(context))
+    if strengths.size == members.size { common[context] = strengths.sorted_by(each => each)[0] }
+  }
+
+  common
 }
 
 pub fn add_up(terms: [F64]) -> F64 {
