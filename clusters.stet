@@ -1,11 +1,14 @@
 // Divides the tokens into clusters, and only joins two of them if they'd make a sound group.
 import ./counting { ContextKey, TokenId }
-import ./profiles { Profile }
+import ./vectors { Vectors }
 
-// What a group is judged by. The lists are indexed by the tokens' ids.
+// A refusal is only worth its memory if finding it again could take this many comparisons.
+const costly_comparisons = 64
+
+// What a group is judged by.
 internal data Rules {
-  profiles: [Profile],
-  // The positions of the lists to keep apart that each token is in.
+  vectors: Vectors,
+  // The positions of the lists to keep apart that each token is in, by its id.
   apart_lists: List<Set<Int>>,
   // This already allows for rounding.
   min_similarity: F64,
@@ -28,57 +31,89 @@ internal type Clusters {
   internal readonly all: List<Cluster>,
   // Where each token's cluster is in that list.
   internal readonly homes: List<TokenId>,
+  // The homes of large clusters that were compared and can't be joined, with the lower first.
+  refused: Set<(TokenId, TokenId)> = Set(),
+  scratch: List<F64>,
 }
 
 // Each token starts alone.
 internal fn Clusters.new(rules: Rules) -> Clusters {
-  all = List.filled_by(rules.profiles.size, id => Cluster {
+  profiles = rules.vectors.profiles
+  all = List.filled_by(profiles.size, id => Cluster {
     members: [TokenId(id)],
-    shared: Set.of(rules.profiles[id].contexts.keys()),
+    shared: Set.of(profiles[id].contexts.keys()),
     apart_lists: rules.apart_lists[id],
   })
 
-  Clusters { all, homes: List.filled_by(rules.profiles.size, id => TokenId(id)) }
+  Clusters {
+    all,
+    homes: List.filled_by(profiles.size, id => TokenId(id)),
+    scratch: List.filled(rules.vectors.contexts.size, 0.0),
+  }
+}
+
+// Whether it's plain, without comparing their members, that the tokens' clusters can't be joined.
+internal fn Clusters.rules_out(self, first: TokenId, second: TokenId, rules: Rules) -> Bool {
+  a = @homes[first]
+  b = @homes[second]
+  a == b
+    or @all[a].apart_lists.has_any(@all[b].apart_lists)
+    or not have_in_common(@all[a].shared, @all[b].shared, rules.min_shared_contexts)
+    or @refused.has((min(a, b), max(a, b)))
+}
+
+fn have_in_common(a: Set<ContextKey>, b: Set<ContextKey>, needed: Int) -> Bool {
+  if a.size > b.size { return have_in_common(b, a, needed) }
+  var found = 0
+  for key in a {
+    found += Int(b.has(key))
+    if found >= needed { return true }
+  }
+
+  false
 }
 
 internal fn Clusters.join_if_sound(edit self, first: TokenId, second: TokenId, rules: Rules) {
+  if @rules_out(first, second, rules) { return }
   var larger = @homes[first], smaller = @homes[second]
   if @all[larger].members.size < @all[smaller].members.size { swap(edit larger, edit smaller) }
-  if larger == smaller or @all[larger].apart_lists.has_any(@all[smaller].apart_lists) { return }
+  across = rules.least_similarity(@all[smaller].members, @all[larger].members, edit @scratch) else {
+    if @all[larger].members.size * @all[smaller].members.size >= costly_comparisons {
+      @refused.add((min(larger, smaller), max(larger, smaller)))
+    }
 
-  shared = @all[larger].shared.intersection(@all[smaller].shared)
-  if shared.size < rules.min_shared_contexts { return }
-  across = rules.least_similarity(@all[smaller].members, @all[larger].members) else return
+    return
+  }
 
   moved = replace(edit @all[smaller], Cluster {})
   for member in moved.members { @homes[member] = larger }
   edit joined = @all[larger]
   joined.members.extend(moved.members)
-  joined.shared = shared
+  joined.shared = joined.shared.intersection(moved.shared)
   joined.apart_lists.add_all(moved.apart_lists)
   joined.similarity = min(across, min(joined.similarity, moved.similarity))
 }
 
 // The lowest similarity between one of `firsts` and one of `seconds`. It's none if any such pair is
 // too unlike, or are companions when that isn't allowed.
-fn Rules.least_similarity(self, firsts: [TokenId], seconds: [TokenId]) -> F64? {
+fn Rules.least_similarity(
+  self,
+  firsts: [TokenId],
+  seconds: [TokenId],
+  edit scratch: List<F64>,
+) -> F64? {
   var least = 1.0
   for first in firsts {
-    for second in seconds {
-      least = min(least, try @similarity_if_allowed(first, second))
+    if not @allow_companions and seconds.any(second => @are_companions(first, second)) {
+      return none
     }
+
+    least = min(least, try @vectors.least_similarity(first, seconds, @min_similarity, edit scratch))
   }
 
   least
 }
 
-fn Rules.similarity_if_allowed(self, first: TokenId, second: TokenId) -> F64? {
-  profile = @profiles[first]
-  other = @profiles[second]
-  if not @allow_companions and (profile.has_neighbor(second) or other.has_neighbor(first)) {
-    return none
-  }
-
-  similarity = profile.similarity(other)
-  if similarity >= @min_similarity { similarity } else { none }
+fn Rules.are_companions(self, first: TokenId, second: TokenId) -> Bool {
+  @vectors.profiles[first].has_neighbor(second) or @vectors.profiles[second].has_neighbor(first)
 }

@@ -1,6 +1,8 @@
 // Groups divide the whole vocabulary into sets of tokens that can all stand in for each other.
 part of thesaurus
 
+import ./pairs
+
 // A similarity that falls short of the least by this much may do so only by rounding.
 const similarity_margin = 1e-9
 
@@ -62,28 +64,28 @@ pub fn Thesaurus.groups(
   max_contexts: Limit = 5,
 ) -> Grouping {
   rules = Rules {
-    profiles: @profiles,
+    vectors: Vectors(@profiles),
     apart_lists: @lists_by_token(settings.keep_apart),
     min_similarity: settings.min_similarity - similarity_margin,
     min_shared_contexts: settings.min_shared_contexts,
     allow_companions: settings.allow_companions,
   }
 
+  ids = List.filled_by(@profiles.size, id => TokenId(id)).sorted_by(id => @counts.token(id))
+  joined = pairs.join_in_order(ids, rules)
   var groups = List<Group>(), ungrouped = List<Text>(), lacking_evidence = List<Text>()
-  for cluster in @join_pairs(rules).all {
-    match cluster.members {
-      [] => {}
-      [id] => {
-        token = @counts.token(id)
-        if @has_evidence(token) { ungrouped.push(token) } else { lacking_evidence.push(token) }
-      }
-      else => groups.push(@group(cluster, max_contexts))
+  for id in ids {
+    token = @counts.token(id)
+    if not @has_evidence(token) {
+      lacking_evidence.push(token)
+    } else if joined.all[joined.homes[id]].members.size == 1 {
+      ungrouped.push(token)
+    } else if joined.homes[id] == id {
+      groups.push(@group(joined.all[id], max_contexts))
     }
   }
 
   groups.sort_by(group => group.headword())
-  ungrouped.sort()
-  lacking_evidence.sort()
   Grouping {
     positions: index_members(groups),
     groups,
@@ -126,28 +128,6 @@ fn Thesaurus.lists_by_token(self, lists: [List<Text>]) -> List<Set<Int>> {
   }
 
   found
-}
-
-fn Thesaurus.join_pairs(self, rules: Rules) -> Clusters {
-  var pairs = List<(TokenId, TokenId)>()
-  for at in 0..@profiles.size {
-    id = TokenId(at)
-    for other in @most_similar(id) {
-      if @counts.token(id) < @counts.token(other) { pairs.push((id, other)) }
-    }
-  }
-
-  pairs.sort_by(
-    ((lesser, greater)) => (
-      -@profiles[lesser].similarity(@profiles[greater]),
-      @counts.token(lesser),
-      @counts.token(greater),
-    )
-  )
-
-  var joined = Clusters(rules)
-  for (lesser, greater) in pairs { joined.join_if_sound(lesser, greater, rules) }
-  joined
 }
 
 fn Thesaurus.group(self, cluster: Cluster, max_contexts: Limit) -> Group {

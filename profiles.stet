@@ -191,8 +191,12 @@ internal fn Profile.weight(self, evidence: Evidence) -> F64 {
 
 // Scales a sum of products of the two profiles' strengths. The whole sum gives their cosine.
 internal fn Profile.normalize(self, other: Profile, product: F64) -> F64 {
+  cosine(product, @squared_length, other.squared_length)
+}
+
+internal fn cosine(product: F64, squared_length: F64, other_squared_length: F64) -> F64 {
   // Rounding could take the cosine of two proportional profiles just past 1.
-  min(product / (@squared_length * other.squared_length).sqrt(), 1.0)
+  min(product / (squared_length * other_squared_length).sqrt(), 1.0)
 }
 
 // The cosine of the two profiles, or 0 if they share nothing.

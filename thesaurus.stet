@@ -10,6 +10,7 @@ import ./clusters { Cluster, Clusters, Rules }
 import ./counting { ContextKey, TokenId }
 import ./profiles { Profile }
 import ./sums { Sums }
+import ./vectors { Vectors }
 
 pub type Counts = counting.Counts
 pub type Context = counting.Context

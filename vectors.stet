@@ -1,0 +1,70 @@
+// The profiles again, with a number for each context, so that comparing them needs no hashing.
+import ./counting { ContextKey, TokenId }
+import ./profiles { Profile }
+
+internal data Term { context: Size, strength: F64 }
+
+internal type Vectors {
+  internal readonly profiles: [Profile],
+  // A context's number is its position here.
+  internal readonly contexts: Set<ContextKey>,
+  // Each token's terms, by its id, in the order of its profile.
+  internal readonly terms: List<List<Term>>,
+}
+
+internal fn Vectors.new(all: [Profile]) -> Vectors {
+  var contexts = Set<ContextKey>(), terms = List<List<Term>>()
+  for profile in all { terms.push(number_contexts(profile, edit contexts)) }
+  Vectors { profiles: all, contexts, terms }
+}
+
+fn number_contexts(profile: Profile, edit contexts: Set<ContextKey>) -> List<Term> {
+  var terms = List<Term>()
+  for key, evidence in profile.contexts {
+    contexts.add(key)
+    context = contexts.position(key) else panic("it was just added")
+    terms.push(Term { context, strength: evidence.strength })
+  }
+
+  terms
+}
+
+// The token's lowest similarity to any of the others, or none if that's below `floor`. `scratch`
+// has a 0 for each context, and is left so. Adding a 0 doesn't round, so each similarity is exactly
+// what Profile.similarity gives.
+internal fn Vectors.least_similarity(
+  self,
+  id: TokenId,
+  others: [TokenId],
+  floor: F64,
+  edit scratch: List<F64>,
+) -> F64? {
+  for term in @terms[id] { scratch[term.context] = term.strength }
+  least = @least_with_strengths(id, scratch, others, floor)
+  for term in @terms[id] { scratch[term.context] = 0.0 }
+  least
+}
+
+// `strengths` has the token's strength in every context.
+fn Vectors.least_with_strengths(
+  self,
+  id: TokenId,
+  strengths: [F64],
+  others: [TokenId],
+  floor: F64,
+) -> F64? {
+  var least = 1.0
+  for other in others {
+    similarity = @profiles[id].normalize(@profiles[other], product(strengths, @terms[other]))
+    if not (similarity >= floor) { return none }
+    least = min(least, similarity)
+  }
+
+  least
+}
+
+fn product(strengths: [F64], terms: [Term]) -> F64 {
+  var sum = 0.0
+  for term in terms { sum += strengths[term.context] * term.strength }
+  sum
+}
