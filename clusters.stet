@@ -23,6 +23,8 @@ internal data Cluster {
   shared: Set<ContextKey> = Set(),
   // The lists to keep apart that any member is in.
   apart_lists: Set<Int> = Set(),
+  // The neighbors in any member's profile.
+  neighbors: Set<TokenId> = Set(),
   // That of its least similar pair.
   similarity: F64 = 1.0,
 }
@@ -43,6 +45,7 @@ internal fn Clusters.new(rules: Rules) -> Clusters {
     members: [TokenId(id)],
     shared: Set.of(profiles[id].contexts.keys()),
     apart_lists: rules.apart_lists[id],
+    neighbors: Set.of(profiles[id].neighbors),
   })
 
   Clusters {
@@ -59,30 +62,60 @@ internal fn Clusters.rules_out(self, first: TokenId, second: TokenId, rules: Rul
   a == b
     or @all[a].apart_lists.has_any(@all[b].apart_lists)
     or not have_in_common(@all[a].shared, @all[b].shared, rules.min_shared_contexts)
-    or @refused.has((min(a, b), max(a, b)))
+    or (@are_costly(a, b) and @refused.has((min(a, b), max(a, b))))
 }
 
 fn have_in_common(a: Set<ContextKey>, b: Set<ContextKey>, needed: Int) -> Bool {
-  if a.size > b.size { return have_in_common(b, a, needed) }
+  if a.size <= b.size { has_enough_of(b, a, needed) } else { has_enough_of(a, b, needed) }
+}
+
+fn has_enough_of(larger: Set<ContextKey>, smaller: Set<ContextKey>, needed: Int) -> Bool {
   var found = 0
-  for key in a {
-    found += Int(b.has(key))
+  for key in smaller {
+    found += Int(larger.has(key))
     if found >= needed { return true }
   }
 
   false
 }
 
+fn Clusters.are_costly(self, a: TokenId, b: TokenId) -> Bool {
+  @all[a].members.size * @all[b].members.size >= costly_comparisons
+}
+
+// Whether a member of the cluster at `home` has a companion in the one at `other`.
+fn Clusters.has_companion_in(self, home: TokenId, other: TokenId) -> Bool {
+  neighbors = @all[home].neighbors
+  members = @all[other].members
+  if neighbors.size < members.size {
+    neighbors.any(id => @homes[id] == other)
+  } else {
+    members.any(id => neighbors.has(id))
+  }
+}
+
 internal fn Clusters.join_if_sound(edit self, first: TokenId, second: TokenId, rules: Rules) {
   if @rules_out(first, second, rules) { return }
   var larger = @homes[first], smaller = @homes[second]
   if @all[larger].members.size < @all[smaller].members.size { swap(edit larger, edit smaller) }
-  across = rules.least_similarity(@all[smaller].members, @all[larger].members, edit @scratch) else {
-    if @all[larger].members.size * @all[smaller].members.size >= costly_comparisons {
-      @refused.add((min(larger, smaller), max(larger, smaller)))
+  if not rules.allow_companions
+      and (@has_companion_in(larger, smaller) or @has_companion_in(smaller, larger)) {
+    return
+  }
+
+  var similarity = min(@all[larger].similarity, @all[smaller].similarity)
+  for member in @all[smaller].members {
+    least = rules.vectors.least_similarity(
+      member,
+      @all[larger].members,
+      rules.min_similarity,
+      edit @scratch,
+    ) else {
+      if @are_costly(larger, smaller) { @refused.add((min(larger, smaller), max(larger, smaller))) }
+      return
     }
 
-    return
+    similarity = min(similarity, least)
   }
 
   moved = replace(edit @all[smaller], Cluster {})
@@ -91,29 +124,6 @@ internal fn Clusters.join_if_sound(edit self, first: TokenId, second: TokenId, r
   joined.members.extend(moved.members)
   joined.shared = joined.shared.intersection(moved.shared)
   joined.apart_lists.add_all(moved.apart_lists)
-  joined.similarity = min(across, min(joined.similarity, moved.similarity))
-}
-
-// The lowest similarity between one of `firsts` and one of `seconds`. It's none if any such pair is
-// too unlike, or are companions when that isn't allowed.
-fn Rules.least_similarity(
-  self,
-  firsts: [TokenId],
-  seconds: [TokenId],
-  edit scratch: List<F64>,
-) -> F64? {
-  var least = 1.0
-  for first in firsts {
-    if not @allow_companions and seconds.any(second => @are_companions(first, second)) {
-      return none
-    }
-
-    least = min(least, try @vectors.least_similarity(first, seconds, @min_similarity, edit scratch))
-  }
-
-  least
-}
-
-fn Rules.are_companions(self, first: TokenId, second: TokenId) -> Bool {
-  @vectors.profiles[first].has_neighbor(second) or @vectors.profiles[second].has_neighbor(first)
+  joined.neighbors.add_all(moved.neighbors)
+  joined.similarity = similarity
 }

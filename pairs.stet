@@ -38,46 +38,52 @@ internal fn join_in_order(ids: [TokenId], rules: Rules) -> Clusters {
   }
 
   while queue.pop(goes_before) is some(link) {
-    joined.join_if_sound(ids[link.lesser], ids[link.greater], rules)
+    id = ids[link.lesser]
+    joined.join_if_sound(id, ids[link.greater], rules)
     edit batch = batches[link.lesser]
     if batch.links.is_empty() and batch.was_full {
-      most = max(max_batch_size, rules.vectors.terms[ids[link.lesser]].size)
+      most = max(max_batch_size, rules.vectors.terms[id].size)
       batch = search.batch(link.lesser, link, min(batch.room * batch_growth, most), joined)
     }
 
-    if batch.links.pop() is some(next) { queue.push(next, goes_before) }
+    // The last link is queued even if it's ruled out, since its turn is when to search again.
+    while batch.links.pop() is some(next) {
+      if batch.links.is_empty() or not joined.rules_out(id, ids[next.greater], rules) {
+        queue.push(next, goes_before)
+        break
+      }
+    }
   }
 
   joined
 }
 
-data Holder { rank: Rank, strength: F64 }
-
-// What a search has found of another token.
-data Overlap {
-  product: F64 = 0.0,
-  // How many it has of the contexts that the searching token's whole cluster shares.
-  shared: u32 = 0,
-  is_reached: Bool = false,
-}
+// The tokens that have a context, in the order of their ranks.
+data Holders { ranks: List<Rank> = [], strengths: List<F64> = [] }
 
 type Search {
   ids: [TokenId],
   rules: read Rules,
-  // The tokens that have each context, by its number, in the order of their ranks.
-  holders: List<List<Holder>>,
-  // These are by rank. Reading them from the profiles would take a sixth of a search's time.
+  // This is by the contexts' numbers.
+  holders: List<Holders>,
+  // The rest are by rank. For each of a token's terms, this is where the greater holders start.
+  starts: List<List<Size>>,
   squared_lengths: List<F64>,
-  // These are by rank and by cluster. They're blank between searches.
-  overlaps: List<Overlap>,
+  // These are scratch space. The last is by cluster, and it and the counts are left blank.
+  products: List<F64>,
+  shared_counts: List<Int>,
   best_links: List<Link?>,
 }
 
 fn Search.new(ids: [TokenId], rules: Rules) -> Search {
-  var holders = List.filled(rules.vectors.contexts.size, List<Holder>())
+  var holders = List.filled(rules.vectors.contexts.size, Holders {})
+  var starts = List.filled(ids.size, List<Size>())
   for rank, id in ids {
     for term in rules.vectors.terms[id] {
-      holders[term.context].push(Holder { rank: Rank(rank), strength: term.strength })
+      edit each = holders[term.context]
+      each.ranks.push(Rank(rank))
+      each.strengths.push(term.strength)
+      starts[rank].push(each.ranks.size)
     }
   }
 
@@ -85,8 +91,10 @@ fn Search.new(ids: [TokenId], rules: Rules) -> Search {
     ids,
     rules,
     holders,
+    starts,
     squared_lengths: ids.map(id => rules.vectors.profiles[id].squared_length),
-    overlaps: List.filled(ids.size, Overlap {}),
+    products: List.filled(ids.size, 0.0),
+    shared_counts: List.filled(ids.size, 0),
     best_links: List.filled(ids.size, none),
   }
 }
@@ -111,17 +119,17 @@ fn Search.batch(edit self, lesser: Rank, last: Link?, room: Int, joined: Cluster
 }
 
 fn Search.best_link_to_each_cluster(edit self, lesser: Rank, joined: Clusters) -> List<Link> {
-  own_home = joined.homes[@ids[lesser]]
+  candidates = @candidates(lesser, joined)
+  if candidates.is_empty() { return [] }
+  @add_up_products(lesser, candidates)
+
   var homes = List<TokenId>()
-  for greater in @add_up_overlaps(lesser, joined) {
-    overlap = replace(edit @overlaps[greater], Overlap {})
-    if overlap.shared < @rules.min_shared_contexts { continue }
-    home = joined.homes[@ids[greater]]
-    if home == own_home { continue }
-    similarity = cosine(overlap.product, @squared_lengths[lesser], @squared_lengths[greater])
+  for greater in candidates {
+    similarity = cosine(@products[greater], @squared_lengths[lesser], @squared_lengths[greater])
     if similarity < @rules.min_similarity { continue }
 
     link = Link { similarity, lesser, greater }
+    home = joined.homes[@ids[greater]]
     match @best_links[home] {
       some(best) => if goes_before(best, link) { continue }
       none => homes.push(home)
@@ -133,26 +141,35 @@ fn Search.best_link_to_each_cluster(edit self, lesser: Rank, joined: Clusters) -
   homes.filter_map(home => @best_links[home].take())
 }
 
-// Returns the greater tokens that share a context with this one. Their products are added up in the
-// order of its profile, so they round exactly as they do in Profile.similarity.
-fn Search.add_up_overlaps(edit self, lesser: Rank, joined: Clusters) -> List<Rank> {
+// The greater tokens outside this one's cluster that have enough of the contexts that it shares.
+fn Search.candidates(edit self, lesser: Rank, joined: Clusters) -> List<Rank> {
   id = @ids[lesser]
-  shared = joined.all[joined.homes[id]].shared
-  var reached = List<Rank>()
-  for term in @rules.vectors.terms[id] {
-    is_shared = shared.has(@rules.vectors.contexts.key_at(term.context))
-    holders = @holders[term.context]
-    for holder in holders[holders.partition_point(each => each.rank <= lesser)..] {
-      edit overlap = @overlaps[holder.rank]
-      if not overlap.is_reached {
-        overlap.is_reached = true
-        reached.push(holder.rank)
-      }
-
-      overlap.product += term.strength * holder.strength
-      overlap.shared += u32(is_shared)
+  home = joined.homes[id]
+  var found = List<Rank>()
+  for at, term in @rules.vectors.terms[id] {
+    if not joined.all[home].shared.has(@rules.vectors.contexts.key_at(term.context)) { continue }
+    for rank in @holders[term.context].ranks[@starts[lesser][at]..] {
+      if @shared_counts[rank] == 0 { found.push(rank) }
+      @shared_counts[rank] += 1
     }
   }
 
-  reached
+  found.retain(rank => {
+    count = replace(edit @shared_counts[rank], 0)
+    count >= @rules.min_shared_contexts and joined.homes[@ids[rank]] != home
+  })
+
+  found
+}
+
+// The sums are in the order of the token's profile, so they round exactly as they do in
+// Profile.similarity. Those of tokens that aren't candidates mean nothing.
+fn Search.add_up_products(edit self, lesser: Rank, candidates: [Rank]) {
+  for rank in candidates { @products[rank] = 0.0 }
+  for at, term in @rules.vectors.terms[@ids[lesser]] {
+    holders = @holders[term.context]
+    for place in @starts[lesser][at]..holders.ranks.size {
+      @products[holders.ranks[place]] += term.strength * holders.strengths[place]
+    }
+  }
 }
