@@ -162,3 +162,43 @@ test "looking a token up gives its group, or none, or fails for lack of evidence
     needed: 5,
   }
 }
+
+test "a token still finds its group after any number of better pairs were refused" {
+  refused = each(0, 15, 16, 17, 79, 80, 81, 335, 336, 337, 700)
+  rivals = List.filled_by(refused, number => "rival{number}")
+
+  // The rivals are all more like axle than zed is, but they have axle as a companion.
+  var lines = five_each(["in axle out", "in zed out"]) + ["zed rare", "zed rare"]
+  for rival in rivals {
+    lines.append(five_each(["in {rival} out"]) + List.filled(2, "{rival} axle"))
+  }
+
+  // These keep "in" above chance for axle, however many rivals come before it too.
+  lines.grow_by(10 * refused, "in axle out")
+  book = book_of(lines + List.filled(100, "filler"))
+  settings = GroupSettings { min_similarity: 0.0, keep_apart: [rivals + ["zed"]] }
+  if refused > 0 {
+    expect book.compare("axle", "rival0").similarity > book.compare("axle", "zed").similarity
+  }
+
+  expect book.groups(settings).group_of("axle")?.members.sorted() == ["axle", "zed"]
+}
+
+test "one unlike pair keeps two large groups apart, but doesn't keep a third token out" {
+  var lines: List<Text> = ["in stray out", "stray far"]
+  for side in ["left", "right"] {
+    lines.push("{side}0 only_{side}")
+    for number in 0..30 {
+      token = "{side}{number}"
+      lines.append(["in {token} out", "{side} {token} {side}", "very_{side} {token}"])
+    }
+  }
+
+  book = book_of(five_each(lines) + List.filled(1000, "filler"))
+  furthest = book.compare("left0", "right0").similarity
+  expect book.groups(at_least(furthest)).group_of("stray")?.members.size == 61
+
+  grouping = book.groups(at_least(furthest + 1e-6))
+  expect grouping.group_of("left0")?.members.size == 31
+  expect grouping.group_of("right0")?.members.size == 30
+}
