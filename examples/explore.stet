@@ -1,12 +1,19 @@
 // Tries the package on a file of your own.
 import cli
 import io
-import thesaurus { Counts, Distance, EmptyProfiles, Thesaurus }
+import thesaurus {
+  Counts, Distance, EmptyProfiles, GroupSettings, Similarity, Thesaurus, Threshold,
+}
 
 // Shows each token's substitutes and companions, and the odd one out if there are three or more.
 data Explore {
-  window: Distance = 2,  // how far to look on each side
-  file: cli.File,        // a sequence on each line, with spaces between its tokens
+  window: Distance = 2,                // how far to look on each side
+  groups: Bool,                        // also show all the groups of substitutes
+  min_similarity: Similarity = 0.5,    // the least similarity within a group
+  min_shared_contexts: Threshold = 2,  // how many contexts a group has to share
+  allow_companions: Bool,              // let companions share a group
+  keep_apart: List<Text>,              // tokens to keep in separate groups, as in "yes no"
+  file: cli.File,                      // a sequence on each line, with spaces between its tokens
   tokens: List<Text>,
 }
 
@@ -31,7 +38,17 @@ fn main() -> u8 {
 
   if not empty.is_empty() { Console.print("{EmptyProfiles { tokens: empty }}") }
   if rest.size >= 3 { print_odd_one_out(book, rest) }
+  if explore.groups { print_groups(book, explore.group_settings()) }
   0
+}
+
+fn Explore.group_settings(self) -> GroupSettings {
+  GroupSettings {
+    min_similarity: @min_similarity,
+    min_shared_contexts: @min_shared_contexts,
+    allow_companions: @allow_companions,
+    keep_apart: @keep_apart.map(list => list.words().map(token => "{token}")),
+  }
 }
 
 fn print_entry(book: Thesaurus, token: Str) {
@@ -56,6 +73,21 @@ fn print_odd_one_out(book: Thesaurus, tokens: [Str]) {
     }
     :tie(tied) => Console.print("  is a tie between {tied.join(", ")}")
   }
+}
+
+fn print_groups(book: Thesaurus, settings: GroupSettings) {
+  grouping = book.groups(settings, max_contexts: 3)
+  Console.print("Groups")
+  for group in grouping.groups {
+    print_row(
+      group.members.join(", "),
+      group.similarity,
+      group.contexts.map(cited => "{cited.context}"),
+    )
+  }
+
+  Console.print("Tokens with no group: {grouping.ungrouped.size}")
+  Console.print("Tokens that lack evidence: {grouping.lacking_evidence.size}")
 }
 
 fn print_row(token: Str, score: F64, reasons: [Text]) {

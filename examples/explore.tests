@@ -1,12 +1,12 @@
 import server/scenarios { run_command }
-import ../tests/samples { Letter, five_each, hardware, thesaurus_of }
+import ../tests/samples { Letter, catalog, five_each, hardware, thesaurus_of }
 
 // Runs the explorer on those lines with a window of 1, and returns the lines that it prints.
-fn explored(lines: [Text], tokens: Str) -> List<Text> {
+fn explored(lines: [Text], arguments: Str) -> List<Text> {
   text = lines.join("\n")
   var printed = List<Text>()
   scenarios.run(main, autostart: false, files: [("in", text.bytes)], () => {
-    run = run_command("--window 1 in {tokens}")
+    run = run_command("--window 1 in {arguments}")
     expect run.exit_code == 0 and run.stderr == ""
     printed = run.stdout.lines().map(line => "{line}")
   })
@@ -65,4 +65,64 @@ test "each reason is printed with its own direction" (mentions: List<Mention>) w
       expect row.starts_with("  {odd.token} ") and row.ends_with("  {reasons.join(", ")}")
     }
   }
+}
+
+test "--groups prints each group and the sizes of the two lists, after the rest" with scenarios {
+  tokens = each("", "bolt screw banana washer nail")
+  expect explored(catalog(), "--groups {tokens}")
+    == explored(catalog(), tokens) + [
+      "Groups",
+      "  banana, plantain       1.00  ripe (1 before), bunch (1 after)",
+      "  screw, bolt, stud       1.00  m8 (1 after), steel (1 before)",
+      "Tokens with no group: 5",
+      "Tokens that lack evidence: 1",
+    ]
+}
+
+test "an empty file has no groups" with scenarios {
+  expect explored([], "--groups")
+    == ["Groups", "Tokens with no group: 0", "Tokens that lack evidence: 0"]
+}
+
+test "a group's line has up to three contexts" with scenarios {
+  lines = five_each(["a x b", "a y b", "c x d", "c y d"])
+  expect explored(lines, "--groups")
+    .has("  x, y                   1.00  a (1 before), c (1 before), b (1 after)")
+}
+
+// The members that are printed for each group.
+fn grouped(lines: [Text], flags: Str) -> List<Text> {
+  rows = explored(lines, "--groups {flags}").filter(line => line.starts_with("  "))
+  rows.map(row => "{row.trim().cut_text("  ").0}")
+}
+
+test "each setting has a flag" with scenarios {
+  chain = five_each(["a x b", "a y b", "a z b", "c x d", "e z f"])
+  expect grouped(chain, "") == [] and grouped(chain, "--min-similarity 0.4") == ["x, y"]
+
+  cars = five_each(["red car", "blue car"])
+  expect grouped(cars, "") == [] and grouped(cars, "--min-shared-contexts 1") == ["blue, red"]
+
+  spices = five_each(["add salt now", "add pepper now", "salt"]) + ["salt pepper", "salt pepper"]
+  expect grouped(spices, "") == [] and grouped(spices, "--allow-companions") == ["salt, pepper"]
+}
+
+test "each use of --keep-apart is a list of its own" with scenarios {
+  expect grouped(catalog(), "--keep-apart 'bolt screw nail anvil'")
+    == ["banana, plantain", "bolt, stud"]
+  expect grouped(catalog(), "--keep-apart 'bolt washer bolt' --keep-apart 'washer screw'")
+    == ["banana, plantain", "screw, bolt, stud"]
+}
+
+test "a setting that's out of range is refused" with scenarios {
+  (flag, value) = each(
+    ("--min-similarity", "1.01"),
+    ("--min-similarity", "-0.01"),
+    ("--min-similarity", "nan"),
+    ("--min-shared-contexts", "0"),
+  )
+  scenarios.run(main, autostart: false, files: [("in", "red car".bytes)], () => {
+    run = run_command("--groups {flag} {value} in")
+    expect run.exit_code == 2 and run.stdout == "" and run.stderr.contains(flag)
+  })
 }
