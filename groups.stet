@@ -1,8 +1,6 @@
 // Groups divide the whole vocabulary into sets of tokens that can all stand in for each other.
 part of thesaurus
 
-import ./pairs
-
 // A similarity that falls short of the least by this much may do so only by rounding.
 const similarity_margin = 1e-9
 
@@ -47,12 +45,12 @@ pub type Grouping {
   // The tokens that have evidence, but no group.
   pub readonly ungrouped: List<Text>,
   pub readonly lacking_evidence: List<Text>,
-  // Where each member's group is.
-  positions: Map<Text, Int>,
-  // With these, a lookup can report a lack of evidence without the thesaurus.
-  occurrences: Map<Text, Int>,
+  places: Map<Text, Place>,
   min_occurrences: Threshold,
 }
+
+// A group's position, or a rare token's occurrences.
+type Place = grouped(Int) | ungrouped | rare(Int)
 
 pub Grouping is Equal
 
@@ -73,25 +71,13 @@ pub fn Thesaurus.groups(
 
   ids = List.filled_by(@profiles.size, id => TokenId(id)).sorted_by(id => @counts.token(id))
   joined = pairs.join_in_order(ids, rules)
-  var groups = List<Group>(), ungrouped = List<Text>(), lacking_evidence = List<Text>()
-  for id in ids {
-    token = @counts.token(id)
-    if not @has_evidence(token) {
-      lacking_evidence.push(token)
-    } else if joined.all[joined.homes[id]].members.size == 1 {
-      ungrouped.push(token)
-    } else if joined.homes[id] == id {
-      groups.push(@group(joined.all[id], max_contexts))
-    }
-  }
-
-  groups.sort_by(group => group.headword())
+  groups = @groups_in(joined, max_contexts)
+  alone = @spellings(ids.filter(id => joined.all[joined.homes[id]].members.size == 1))
   Grouping {
-    positions: index_members(groups),
+    places: @index_places(groups, alone),
     groups,
-    ungrouped,
-    lacking_evidence,
-    occurrences: @counts.vocabulary,
+    ungrouped: alone.filter(token => @has_evidence(token)),
+    lacking_evidence: alone.filter(token => not @has_evidence(token)),
     min_occurrences: @options.min_occurrences,
   }
 }
@@ -100,22 +86,28 @@ pub fn Thesaurus.groups(
 pub fn Grouping.group_of(self, token: Str) -> read Group? fails LacksEvidence {
   from self
 
-  if @positions.get(token) is some(at) { return @groups[at] }
-  occurrences = @occurrences.get(token) else 0
-  if occurrences < @min_occurrences {
-    fail LacksEvidence { token, occurrences, needed: @min_occurrences }
+  match @places.get(token) else :rare(0) {
+    :grouped(at) => @groups[at]
+    :ungrouped => none
+    :rare(occurrences) => fail LacksEvidence { token, occurrences, needed: @min_occurrences }
   }
-
-  none
 }
 
-fn index_members(groups: [Group]) -> Map<Text, Int> {
-  var positions = Map<Text, Int>()
+fn Thesaurus.index_places(self, groups: [Group], alone: [Text]) -> Map<Text, Place> {
+  var places = Map<Text, Place>()
   for at, group in groups {
-    for member in group.members { positions[member] = at }
+    for member in group.members { places[member] = :grouped(at) }
   }
 
-  positions
+  for token in alone {
+    places[token] = if @has_evidence(token) {
+      :ungrouped
+    } else {
+      :rare(@counts.occurrences(token))
+    }
+  }
+
+  places
 }
 
 // The positions of the lists that each token is in, by its id.
@@ -128,6 +120,16 @@ fn Thesaurus.lists_by_token(self, lists: [List<Text>]) -> List<Set<Int>> {
   }
 
   found
+}
+
+fn Thesaurus.groups_in(self, joined: Clusters, max_contexts: Limit) -> List<Group> {
+  var groups = List<Group>()
+  for cluster in joined.all {
+    if cluster.members.size >= 2 { groups.push(@group(cluster, max_contexts)) }
+  }
+
+  groups.sort_by(group => group.headword())
+  groups
 }
 
 fn Thesaurus.group(self, cluster: Cluster, max_contexts: Limit) -> Group {

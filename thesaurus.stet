@@ -8,6 +8,7 @@ part substitutes, companions, odd_one_out, groups
 
 import ./clusters { Cluster, Clusters, Rules }
 import ./counting { ContextKey, TokenId }
+import ./pairs
 import ./profiles { Profile }
 import ./sums { Sums }
 import ./vectors { Vectors }
