@@ -37,9 +37,19 @@ internal type Clusters {
   refused: Set<(TokenId, TokenId)> = Set(),
   scratch: List<F64>,
 }
+  claim @all.size == @homes.size
+  claim every id: TokenId {
+    if id < @homes.size { @homes[id] < @all.size and @all[@homes[id]].members.has(id) }
+  }
+  claim every home, cluster in @all {
+    every id in cluster.members { id < @homes.size and @homes[id] == home }
+  }
+  claim every cluster in @all { cluster.members.all_distinct(id => id) }
 
 // Each token starts alone.
 internal fn Clusters.new(rules: Rules) -> Clusters {
+  claim result.homes.size == rules.vectors.profiles.size
+
   profiles = rules.vectors.profiles
   all = List.filled_by(profiles.size, id => Cluster {
     members: [TokenId(id)],
@@ -95,6 +105,8 @@ fn Clusters.has_companion_in(self, home: TokenId, other: TokenId) -> Bool {
 }
 
 internal fn Clusters.join_if_sound(edit self, first: TokenId, second: TokenId, rules: Rules) {
+  claim @homes.size == old @homes.size
+
   if @rules_out(first, second, rules) { return }
   var larger = @homes[first], smaller = @homes[second]
   if @all[larger].members.size < @all[smaller].members.size { swap(edit larger, edit smaller) }
@@ -103,27 +115,44 @@ internal fn Clusters.join_if_sound(edit self, first: TokenId, second: TokenId, r
     return
   }
 
-  var similarity = min(@all[larger].similarity, @all[smaller].similarity)
-  for member in @all[smaller].members {
-    least = rules.vectors.least_similarity(
-      member,
-      @all[larger].members,
-      rules.min_similarity,
-      edit @scratch,
-    ) else {
-      if @are_costly(larger, smaller) { @refused.add((min(larger, smaller), max(larger, smaller))) }
-      return
-    }
-
-    similarity = min(similarity, least)
+  across = rules.vectors.least_similarity(
+    @all[smaller].members,
+    @all[larger].members,
+    rules.min_similarity,
+    edit @scratch,
+  )
+  if across is some(similarity) {
+    @join(larger, smaller, similarity)
+  } else if @are_costly(larger, smaller) {
+    @refused.add((min(larger, smaller), max(larger, smaller)))
   }
+}
+
+// `across` is the lowest similarity between a member of one and a member of the other.
+fn Clusters.join(edit self, larger: TokenId, smaller: TokenId, across: F64) {
+  proved require larger != smaller and larger < @all.size and smaller < @all.size
+  claim @homes.size == old @homes.size
 
   moved = replace(edit @all[smaller], Cluster {})
-  for member in moved.members { @homes[member] = larger }
-  edit joined = @all[larger]
-  joined.members.extend(moved.members)
-  joined.shared = joined.shared.intersection(moved.shared)
-  joined.apart_lists.add_all(moved.apart_lists)
-  joined.neighbors.add_all(moved.neighbors)
-  joined.similarity = similarity
+  move_home(edit @homes, moved.members, larger)
+  @all[larger].absorb(moved, across)
+}
+
+fn move_home(edit homes: List<TokenId>, members: [TokenId], home: TokenId) {
+  claim homes.size == old homes.size
+  claim every id: TokenId {
+    if id < homes.size {
+      homes[id] == if members.has(id) { home } else { (old homes)[id] }
+    }
+  }
+
+  for member in members { homes[member] = home }
+}
+
+fn Cluster.absorb(edit self, other: Cluster, across: F64) {
+  @members.extend(other.members)
+  @shared = @shared.intersection(other.shared)
+  @apart_lists.add_all(other.apart_lists)
+  @neighbors.add_all(other.neighbors)
+  @similarity = min(across, min(@similarity, other.similarity))
 }

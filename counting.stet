@@ -277,6 +277,8 @@ internal fn Pair.facing(self, side: Side) -> (TokenId, ContextKey) {
 // What total_occurrences returns, in a form that can't overflow.
 pub spec fn Counts.exact_total(self) -> Int { @vocabulary.values().sum() }
 
+pub spec fn Counts.was_supplied(self, token: Str) -> Bool { @vocabulary.has(token) }
+
 // How many times the token had any neighbor at all on that side, at that distance.
 pub spec fn Counts.neighbors_at(self, token: Str, side: Side, distance: Distance) -> Int {
   @vocabulary.keys().sum(neighbor => @times_in(token, Context { side, distance, neighbor }))

@@ -61,6 +61,19 @@ pub fn Thesaurus.groups(
   settings: GroupSettings = GroupSettings {},
   max_contexts: Limit = 5,
 ) -> Grouping {
+  claim result.has_no_repeats()
+  claim every token: Text {
+    @counts.was_supplied(token)
+      == (result.is_grouped(token)
+        or result.ungrouped.has(token)
+        or result.lacking_evidence.has(token))
+  }
+
+  claim every token in result.ungrouped { @has_evidence(token) and not result.is_grouped(token) }
+  claim every token in result.lacking_evidence {
+    not @has_evidence(token) and not result.is_grouped(token)
+  }
+
   rules = Rules {
     vectors: Vectors(@profiles),
     apart_lists: @lists_by_token(settings.keep_apart),
@@ -69,10 +82,10 @@ pub fn Thesaurus.groups(
     allow_companions: settings.allow_companions,
   }
 
-  ids = List.filled_by(@profiles.size, id => TokenId(id)).sorted_by(id => @counts.token(id))
+  ids = @ids_in_order()
   joined = pairs.join_in_order(ids, rules)
   groups = @groups_in(joined, max_contexts)
-  alone = @spellings(ids.filter(id => joined.all[joined.homes[id]].members.size == 1))
+  alone = @left_alone(ids, joined)
   Grouping {
     places: @index_places(groups, alone),
     groups,
@@ -122,9 +135,31 @@ fn Thesaurus.lists_by_token(self, lists: [List<Text>]) -> List<Set<Int>> {
   found
 }
 
+fn Thesaurus.ids_in_order(self) -> List<TokenId> {
+  claim @are_all_ids(result)
+
+  List.filled_by(@profiles.size, id => TokenId(id)).sorted_by(id => @counts.token(id))
+}
+
+fn Thesaurus.left_alone(self, ids: [TokenId], joined: Clusters) -> List<Text> {
+  proved require @are_all_ids(ids) and joined.homes.size == @profiles.size
+  claim result.all_distinct(token => token)
+  claim every token: Text {
+    result.has(token)
+      == (@counts.id_of(token) is some(id) and joined.all[joined.homes[id]].members.size == 1)
+  }
+
+  @spellings(ids.filter(id => joined.all[joined.homes[id]].members.size == 1))
+}
+
 fn Thesaurus.groups_in(self, joined: Clusters, max_contexts: Limit) -> List<Group> {
+  proved require joined.homes.size == @profiles.size
+  claim are_disjoint(result) and @are_groups_before(joined.all.size, joined, result)
+
   var groups = List<Group>()
-  for cluster in joined.all {
+  for home, cluster in joined.all {
+    invariant are_disjoint(groups) and @are_groups_before(home, joined, groups)
+
     if cluster.members.size >= 2 { groups.push(@group(cluster, max_contexts)) }
   }
 
@@ -133,6 +168,12 @@ fn Thesaurus.groups_in(self, joined: Clusters, max_contexts: Limit) -> List<Grou
 }
 
 fn Thesaurus.group(self, cluster: Cluster, max_contexts: Limit) -> Group {
+  proved require cluster.members.all_distinct(id => id)
+  claim result.members.all_distinct(token => token) and result.members.size == cluster.members.size
+  claim every token: Text {
+    result.members.has(token) == (@counts.id_of(token) is some(id) and cluster.members.has(id))
+  }
+
   ids = cluster.members.sorted_by(id => (-@counts.vocabulary.value_at(id), @counts.token(id)))
 
   // Ties stay in the order that every profile has its contexts in.
@@ -156,5 +197,39 @@ fn Thesaurus.group_context(self, ids: [TokenId], key: ContextKey) -> GroupContex
   GroupContext {
     context: @counts.context(key),
     evidence: ids.map(id => @profiles[id].contexts[key]),
+  }
+}
+
+// The rest of this file is only for the claims and their proofs.
+
+pub spec fn Grouping.is_grouped(self, token: Str) -> Bool { is_in_any(@groups, token) }
+
+// No token is in two groups, or twice in one group or list.
+pub spec fn Grouping.has_no_repeats(self) -> Bool {
+  are_disjoint(@groups)
+    and @ungrouped.all_distinct(token => token)
+    and @lacking_evidence.all_distinct(token => token)
+}
+
+spec fn is_in_any(groups: [Group], token: Str) -> Bool {
+  any group in groups { group.members.has(token) }
+}
+
+spec fn are_disjoint(groups: [Group]) -> Bool {
+  (every group in groups { group.members.all_distinct(token => token) })
+    and every token: Text { groups.count(group => group.members.has(token)) <= 1 }
+}
+
+spec fn Thesaurus.are_all_ids(self, ids: [TokenId]) -> Bool {
+  ids.all_distinct(id => id) and every id: TokenId { ids.has(id) == (id < @profiles.size) }
+}
+
+// The groups have exactly the tokens that aren't alone, in the first `end` of the clusters.
+spec fn Thesaurus.are_groups_before(self, end: Int, joined: Clusters, groups: [Group]) -> Bool {
+  joined.homes.size == @profiles.size and every token: Text {
+    is_in_any(groups, token)
+      == (@counts.id_of(token) is some(id)
+        and joined.homes[id] < end
+        and joined.all[joined.homes[id]].members.size >= 2)
   }
 }

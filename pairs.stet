@@ -30,6 +30,8 @@ data Batch { links: List<Link>, room: Int, was_full: Bool }
 
 // `ids` has the tokens in the order of their bytes.
 internal fn join_in_order(ids: [TokenId], rules: Rules) -> Clusters {
+  claim result.homes.size == rules.vectors.profiles.size
+
   var joined = Clusters(rules), search = Search(ids, rules)
   var batches = List<Batch>(), queue = Heap<Link>()
   for rank in 0..ids.size {

@@ -29,20 +29,32 @@ fn number_contexts(profile: Profile, edit contexts: Set<ContextKey>) -> List<Ter
   terms
 }
 
-// The token's lowest similarity to any of the others, or none if that's below `floor`. `scratch`
-// has a 0 for each context, and is left so. Adding a 0 doesn't round, so each similarity is exactly
-// what Profile.similarity gives.
+// The lowest similarity between one of `firsts` and one of `seconds`, or none if that's below
+// `floor`. `scratch` has a 0 for each context, and is left so.
 internal fn Vectors.least_similarity(
   self,
-  id: TokenId,
-  others: [TokenId],
+  firsts: [TokenId],
+  seconds: [TokenId],
   floor: F64,
   edit scratch: List<F64>,
 ) -> F64? {
-  for term in @terms[id] { scratch[term.context] = term.strength }
-  least = @least_with_strengths(id, scratch, others, floor)
-  for term in @terms[id] { scratch[term.context] = 0.0 }
+  var least = 1.0
+  for id in firsts {
+    @spread(id, edit scratch)
+    found = @least_with_strengths(id, scratch, seconds, floor)
+    @wipe(id, edit scratch)
+    least = min(least, try found)
+  }
+
   least
+}
+
+fn Vectors.spread(self, id: TokenId, edit scratch: List<F64>) {
+  for term in @terms[id] { scratch[term.context] = term.strength }
+}
+
+fn Vectors.wipe(self, id: TokenId, edit scratch: List<F64>) {
+  for term in @terms[id] { scratch[term.context] = 0.0 }
 }
 
 // `strengths` has the token's strength in every context.
@@ -63,6 +75,7 @@ fn Vectors.least_with_strengths(
   least
 }
 
+// Adding a 0 doesn't round, so this is exactly the sum in Profile.similarity.
 fn product(strengths: [F64], terms: [Term]) -> F64 {
   var sum = 0.0
   for term in terms { sum += strengths[term.context] * term.strength }
