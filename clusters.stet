@@ -48,14 +48,14 @@ internal type Clusters {
 
 // Each token starts alone.
 internal fn Clusters.new(rules: Rules) -> Clusters {
-  claim result.homes.size == rules.vectors.profiles.size
+  claim result.homes.size == rules.vectors.profiles.size and result.are_sound(rules)
 
   profiles = rules.vectors.profiles
   all = List.filled_by(profiles.size, id => Cluster {
     members: [TokenId(id)],
     shared: Set.of(profiles[id].contexts.keys()),
     apart_lists: rules.apart_lists[id],
-    neighbors: Set.of(profiles[id].neighbors),
+    neighbors: Set.of(profiles[id].contexts.map((key, _) => key.neighbor)),
   })
 
   Clusters {
@@ -69,9 +69,14 @@ internal fn Clusters.new(rules: Rules) -> Clusters {
 internal fn Clusters.rules_out(self, first: TokenId, second: TokenId, rules: Rules) -> Bool {
   a = @homes[first]
   b = @homes[second]
+  @are_settled(a, b)
+    or not have_in_common(@all[a].shared, @all[b].shared, rules.min_shared_contexts)
+}
+
+// They're the same cluster, or are to be kept apart, or have already been refused.
+fn Clusters.are_settled(self, a: TokenId, b: TokenId) -> Bool {
   a == b
     or @all[a].apart_lists.has_any(@all[b].apart_lists)
-    or not have_in_common(@all[a].shared, @all[b].shared, rules.min_shared_contexts)
     or (@are_costly(a, b) and @refused.has((min(a, b), max(a, b))))
 }
 
@@ -95,6 +100,8 @@ fn Clusters.are_costly(self, a: TokenId, b: TokenId) -> Bool {
 
 // Whether a member of the cluster at `home` has a companion in the one at `other`.
 fn Clusters.has_companion_in(self, home: TokenId, other: TokenId) -> Bool {
+  claim result == any id in @all[other].members { @all[home].neighbors.has(id) }
+
   neighbors = @all[home].neighbors
   members = @all[other].members
   if neighbors.size < members.size {
@@ -105,11 +112,15 @@ fn Clusters.has_companion_in(self, home: TokenId, other: TokenId) -> Bool {
 }
 
 internal fn Clusters.join_if_sound(edit self, first: TokenId, second: TokenId, rules: Rules) {
-  claim @homes.size == old @homes.size
+  proved require @are_sound(rules)
+  claim @homes.size == old @homes.size and @are_sound(rules)
 
-  if @rules_out(first, second, rules) { return }
   var larger = @homes[first], smaller = @homes[second]
   if @all[larger].members.size < @all[smaller].members.size { swap(edit larger, edit smaller) }
+  if @are_settled(larger, smaller) { return }
+
+  shared = @all[larger].shared.intersection(@all[smaller].shared)
+  if shared.size < rules.min_shared_contexts { return }
   if not rules.allow_companions
       and (@has_companion_in(larger, smaller) or @has_companion_in(smaller, larger)) {
     return
@@ -122,20 +133,33 @@ internal fn Clusters.join_if_sound(edit self, first: TokenId, second: TokenId, r
     edit @scratch,
   )
   if across is some(similarity) {
-    @join(larger, smaller, similarity)
+    spec before = @all
+    @join(larger, smaller, shared, similarity)
+    proof union_is_sound(@all[larger], before[larger], before[smaller], rules)
   } else if @are_costly(larger, smaller) {
     @refused.add((min(larger, smaller), max(larger, smaller)))
   }
 }
 
 // `across` is the lowest similarity between a member of one and a member of the other.
-fn Clusters.join(edit self, larger: TokenId, smaller: TokenId, across: F64) {
+fn Clusters.join(
+  edit self,
+  larger: TokenId,
+  smaller: TokenId,
+  take shared: Set<ContextKey>,
+  across: F64,
+) {
   proved require larger != smaller and larger < @all.size and smaller < @all.size
   claim @homes.size == old @homes.size
+  claim @all[larger].is_union_of((old @all)[larger], (old @all)[smaller])
+    and identical(@all[larger].shared, old shared)
+  claim every home, cluster in @all {
+    home == larger or cluster.members.is_empty() or identical(cluster, (old @all)[home])
+  }
 
   moved = replace(edit @all[smaller], Cluster {})
   move_home(edit @homes, moved.members, larger)
-  @all[larger].absorb(moved, across)
+  @all[larger].absorb(moved, shared, across)
 }
 
 fn move_home(edit homes: List<TokenId>, members: [TokenId], home: TokenId) {
@@ -149,10 +173,67 @@ fn move_home(edit homes: List<TokenId>, members: [TokenId], home: TokenId) {
   for member in members { homes[member] = home }
 }
 
-fn Cluster.absorb(edit self, other: Cluster, across: F64) {
+fn Cluster.absorb(edit self, other: Cluster, take shared: Set<ContextKey>, across: F64) {
+  claim @is_union_of(old self, other) and identical(@shared, old shared)
+
   @members.extend(other.members)
-  @shared = @shared.intersection(other.shared)
+  @shared = shared
   @apart_lists.add_all(other.apart_lists)
   @neighbors.add_all(other.neighbors)
   @similarity = min(across, min(@similarity, other.similarity))
+}
+
+// The rest of this file is only for the claims and their proofs.
+
+internal spec fn Clusters.are_sound(self, rules: Rules) -> Bool {
+  every cluster in @all { cluster.is_sound(rules) }
+}
+
+internal spec fn Cluster.is_sound(self, rules: Rules) -> Bool {
+  (every id in @members { @accounts_for(id, rules) })
+    and (@members.size < 2 or @shared.size >= rules.min_shared_contexts)
+    and every first in @members, second in @members {
+      first == second or rules.allow(first, second)
+    }
+}
+
+// The cluster's three sets take this token into account.
+spec fn Cluster.accounts_for(self, id: TokenId, rules: Rules) -> Bool {
+  rules.know(id)
+    and (every key in @shared { rules.vectors.profiles[id].contexts.has(key) })
+    and (every list in rules.apart_lists[id] { @apart_lists.has(list) })
+    and every key, _ in rules.vectors.profiles[id].contexts { @neighbors.has(key.neighbor) }
+}
+
+spec fn Rules.know(self, id: TokenId) -> Bool {
+  id < @vectors.profiles.size and id < @apart_lists.size
+}
+
+internal spec fn Rules.allow(self, first: TokenId, second: TokenId) -> Bool {
+  @know(first)
+    and @know(second)
+    and (every list in @apart_lists[first] { not @apart_lists[second].has(list) })
+    and (@allow_companions
+      or every key, _ in @vectors.profiles[first].contexts { key.neighbor != second })
+}
+
+spec fn Cluster.is_union_of(self, a: Cluster, b: Cluster) -> Bool {
+  @members == a.members + b.members
+    and (every list: Int {
+      @apart_lists.has(list) == (a.apart_lists.has(list) or b.apart_lists.has(list))
+    })
+    and every id: TokenId {
+      @neighbors.has(id) == (a.neighbors.has(id) or b.neighbors.has(id))
+    }
+}
+
+proof fn union_is_sound(union: Cluster, a: Cluster, b: Cluster, rules: Rules) {
+  require a.is_sound(rules), b.is_sound(rules), union.is_union_of(a, b)
+  require every key in union.shared { a.shared.has(key) and b.shared.has(key) }
+  require union.shared.size >= rules.min_shared_contexts
+  require every first in a.members, second in b.members {
+    rules.allow(first, second) and rules.allow(second, first)
+  }
+
+  claim union.is_sound(rules)
 }

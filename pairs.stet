@@ -30,7 +30,7 @@ data Batch { links: List<Link>, room: Int, was_full: Bool }
 
 // `ids` has the tokens in the order of their bytes.
 internal fn join_in_order(ids: [TokenId], rules: Rules) -> Clusters {
-  claim result.homes.size == rules.vectors.profiles.size
+  claim result.homes.size == rules.vectors.profiles.size and result.are_sound(rules)
 
   var joined = Clusters(rules), search = Search(ids, rules)
   var batches = List<Batch>(), queue = Heap<Link>()
@@ -40,6 +40,8 @@ internal fn join_in_order(ids: [TokenId], rules: Rules) -> Clusters {
   }
 
   while queue.pop(goes_before) is some(link) {
+    invariant joined.are_sound(rules)
+
     id = ids[link.lesser]
     joined.join_if_sound(id, ids[link.greater], rules)
     edit batch = batches[link.lesser]
