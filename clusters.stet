@@ -1,6 +1,6 @@
 // Divides the tokens into clusters, and only joins two of them if they'd make a sound group.
 import ./counting { ContextKey, TokenId }
-import ./vectors { Vectors }
+import ./vectors { Vectors, is_blank }
 
 // A refusal is only worth its memory if finding it again could take this many comparisons.
 const costly_comparisons = 64
@@ -37,7 +37,7 @@ internal type Clusters {
   refused: Set<(TokenId, TokenId)> = Set(),
   scratch: List<F64>,
 }
-  claim @all.size == @homes.size
+  claim @all.size == @homes.size and is_blank(@scratch)
   claim every id: TokenId {
     if id < @homes.size { @homes[id] < @all.size and @all[@homes[id]].members.has(id) }
   }
@@ -212,6 +212,8 @@ spec fn Rules.know(self, id: TokenId) -> Bool {
 internal spec fn Rules.allow(self, first: TokenId, second: TokenId) -> Bool {
   @know(first)
     and @know(second)
+    and (@vectors.reach(first, second, @min_similarity)
+      or @vectors.reach(second, first, @min_similarity))
     and (every list in @apart_lists[first] { not @apart_lists[second].has(list) })
     and (@allow_companions
       or every key, _ in @vectors.profiles[first].contexts { key.neighbor != second })

@@ -258,13 +258,23 @@ pub spec fn Thesaurus.all_share(self, members: [Text], contexts: [Context]) -> B
 }
 
 pub spec fn Thesaurus.may_pair(self, first: Str, second: Str, settings: GroupSettings) -> Bool {
-  (every list in settings.keep_apart { not (list.has(first) and list.has(second)) })
+  (@reaches(first, second, settings.min_similarity - 1e-9)
+      or @reaches(second, first, settings.min_similarity - 1e-9))
+    and (every list in settings.keep_apart { not (list.has(first) and list.has(second)) })
     and (settings.allow_companions or every context: Context {
       if context.neighbor == second { not @is_associated(first, context) }
     })
 }
 
-// The group cites as many different contexts as it may, and each was observed with every member.
+// The cosine of their profiles is at least `floor`. That it's the same either way round, and the
+// same as comparing them gives, depends on rounding, and is only tested.
+pub spec fn Thesaurus.reaches(self, first: Str, second: Str, floor: F64) -> Bool {
+  @counts.id_of(first) is some(a)
+    and @counts.id_of(second) is some(b)
+    and @profiles[a].cosine_with(@profiles[b]) >= floor
+}
+
+// The group cites as many contexts as it may, and each was observed with every member.
 pub spec fn Thesaurus.is_backed(
   self,
   group: Group,
@@ -327,6 +337,7 @@ spec fn Thesaurus.are_listed(self, lists: [List<Text>], found: [Set<Int>]) -> Bo
 spec fn Thesaurus.are_rules_for(self, rules: Rules, settings: GroupSettings) -> Bool {
   identical(rules.vectors.profiles, @profiles[..])
     and @are_listed(settings.keep_apart, rules.apart_lists)
+    and identical(rules.min_similarity, settings.min_similarity - 1e-9)
     and rules.min_shared_contexts == settings.min_shared_contexts
     and rules.allow_companions == settings.allow_companions
 }

@@ -283,6 +283,22 @@ internal spec fn Profile.overlaps(self, other: Profile) -> Bool {
   any key, _ in @contexts { other.contexts.has(key) }
 }
 
+internal spec fn Profile.strength_in(self, key: ContextKey) -> F64 {
+  if @contexts.get(key) is some(evidence) { evidence.strength } else { 0.0 }
+}
+
+// The sum of the products of their strengths, in the first `end` of the other's contexts.
+internal spec fn Profile.dot(self, other: Profile, end: Int) -> F64 {
+  if not 0 < end <= other.contexts.size { return 0.0 }
+  last = end - 1
+  @dot(other, last)
+    + @strength_in(other.contexts.key_at(last)) * other.contexts.value_at(last).strength
+}
+
+internal spec fn Profile.cosine_with(self, other: Profile) -> F64 {
+  @normalize(other, @dot(other, other.contexts.size))
+}
+
 spec fn were_observed(kept: [List<Entry>], counts: Counts, options: Options) -> Bool {
   every token: TokenId {
     token >= kept.size or every entry in kept[token] {
