@@ -145,8 +145,6 @@ fn Thesaurus.lists_by_token(self, lists: [List<Text>]) -> List<Set<Int>> {
 
   var found = List.filled(@profiles.size, Set<Int>())
   for at, list in lists {
-    invariant @are_listed(lists[..at], found)
-
     for next, token in list {
       invariant @are_listed(lists[..at], found)
       invariant every done in list[..next] {
@@ -174,7 +172,12 @@ fn Thesaurus.left_alone(self, ids: [TokenId], joined: Clusters) -> List<Text> {
       == (@counts.id_of(token) is some(id) and joined.all[joined.homes[id]].members.size == 1)
   }
 
-  @spellings(ids.filter(id => joined.all[joined.homes[id]].members.size == 1))
+  alone = ids.filter(id => joined.all[joined.homes[id]].members.size == 1)
+  tokens = @spellings(alone)
+
+  // Without this step, the proof needs the longer search.
+  prove every at, id in alone { @counts.id_of(tokens[at]) == id }
+  tokens
 }
 
 fn Thesaurus.groups_in(self, joined: Clusters, max_contexts: Limit) -> List<Group> {
@@ -420,22 +423,8 @@ proof fn shared_keys_are_associations(book: Thesaurus, members: [Text], keys: [C
     key.neighbor < book.profiles.size
       and book.has_evidence(member)
       and book.is_associated(member, book.counts.context(key))
-  } by {
-    key_is_association(book, member, key)
-  }
-
-  prove every member in members { keys.has(keys[0]) and book.has_evidence(member) }
-  prove every key in keys {
-    members.has(members[0]) and key.neighbor < book.profiles.size
   }
 
   found = keys.map(key => book.counts.context(key))
   prove found.all_distinct(context => context)
-  prove book.all_share(members, found)
-}
-
-proof fn key_is_association(book: Thesaurus, token: Str, key: ContextKey) {
-  require book.counts.id_of(token) is some(id) and book.profiles[id].contexts.has(key)
-  claim key.neighbor < book.profiles.size and book.has_evidence(token)
-  claim book.is_associated(token, book.counts.context(key))
 }

@@ -40,8 +40,6 @@ internal fn join_in_order(ids: [TokenId], rules: Rules) -> Clusters {
   }
 
   while queue.pop(goes_before) is some(link) {
-    invariant joined.are_sound(rules)
-
     id = ids[link.lesser]
     joined.join_if_sound(id, ids[link.greater], rules)
     edit batch = batches[link.lesser]

@@ -18,12 +18,7 @@ internal fn Vectors.new(all: [Profile]) -> Vectors {
   claim identical(result.profiles, all)
 
   var contexts = Set<ContextKey>(), terms = List<List<Term>>()
-  for next, profile in all {
-    invariant terms.size == next
-      and every id in 0..next { are_terms_of(all[id], terms[id], contexts) }
-
-    terms.push(number_contexts(profile, edit contexts))
-  }
+  for profile in all { terms.push(number_contexts(profile, edit contexts)) }
 
   Vectors { profiles: all, contexts, terms }
 }
@@ -33,9 +28,6 @@ fn number_contexts(profile: Profile, edit contexts: Set<ContextKey>) -> List<Ter
 
   var terms = List<Term>()
   for next in 0..profile.contexts.size {
-    invariant terms.size == next and keeps_numbers(old contexts, contexts)
-    invariant every at, term in terms { term.stands_for(profile, at, contexts) }
-
     key = profile.contexts.key_at(next)
     contexts.add(key)
     context = contexts.position(key) else panic("it was just added")
@@ -61,10 +53,7 @@ internal fn Vectors.least_similarity(
   }
 
   var least = 1.0
-  for next, id in firsts {
-    invariant is_blank(scratch)
-      and every done in firsts[..next] { @all_reach(done, seconds, floor) }
-
+  for id in firsts {
     @spread(id, edit scratch)
     found = @least_with_strengths(id, scratch, seconds, floor)
     @wipe(id, edit scratch)
@@ -79,11 +68,7 @@ fn Vectors.spread(self, id: TokenId, edit scratch: List<F64>) {
   claim @is_spread(id, scratch) and is_blank_outside(@terms[id], scratch)
 
   terms = @terms[id]
-  for next, term in terms {
-    invariant is_blank_outside(terms[..next], scratch)
-
-    scratch[term.context] = term.strength
-  }
+  for term in terms { scratch[term.context] = term.strength }
 
   prove every number in 0..min(scratch.size, @contexts.size) {
     identical(scratch[number], @profiles[id].strength_in(@contexts.key_at(number)))
@@ -96,11 +81,7 @@ fn Vectors.wipe(self, id: TokenId, edit scratch: List<F64>) {
   proved require id < @terms.size and is_blank_outside(@terms[id], scratch)
   claim is_blank(scratch)
 
-  for next, term in @terms[id] {
-    invariant is_blank_outside(@terms[id][next..], scratch)
-
-    scratch[term.context] = 0.0
-  }
+  for term in @terms[id] { scratch[term.context] = 0.0 }
 }
 
 // `strengths` has the token's strength in every context.
@@ -133,11 +114,7 @@ fn Vectors.product(self, id: TokenId, strengths: [F64], other: TokenId) -> F64 {
     and identical(result, @profiles[id].dot(@profiles[other], @terms[other].size))
 
   var sum = 0.0
-  for next, term in @terms[other] {
-    invariant identical(sum, @profiles[id].dot(@profiles[other], next))
-
-    sum += strengths[term.context] * term.strength
-  }
+  for term in @terms[other] { sum += strengths[term.context] * term.strength }
 
   sum
 }
@@ -157,7 +134,7 @@ internal spec fn Vectors.all_reach(self, id: TokenId, others: [TokenId], floor: 
 spec fn Term.stands_for(self, profile: Profile, at: Int, contexts: Set<ContextKey>) -> Bool {
   0 <= at < profile.contexts.size
     and @context < contexts.size
-    and contexts.key_at(@context) == profile.contexts.key_at(at)
+    and contexts.keys()[@context] == profile.contexts.keys()[at]
     and identical(@strength, profile.contexts.value_at(at).strength)
 }
 
@@ -200,10 +177,4 @@ proof fn spread_strength(
   }
 
   claim identical(scratch[number], profile.strength_in(contexts.key_at(number)))
-
-  if profile.contexts.position(contexts.key_at(number)) is some(at) {
-    prove terms[at].context == number
-  } else {
-    prove every term in terms { term.context != number }
-  }
 }
