@@ -1,13 +1,13 @@
 # thesaurus
 
-A Stet package that builds a thesaurus from your own token sequences, such as a catalog's titles or a log's sessions. It finds likely substitutes (tokens that keep the same company), habitual companions (that company) and the odd one out in a list, each with the contexts that justify it. It uses no ports.
+A Stet package that builds a thesaurus from your own token sequences, such as a catalog's titles or a log's sessions. It finds likely substitutes (tokens that keep the same company), habitual companions (that company) and the odd one out in a list, each with the contexts that justify it. It can also divide the whole vocabulary into groups of substitutes, for a synonym list. It uses no ports.
 
 ## Start
 
 Add it to your program with `stet add PATH/TO/THIS/FOLDER words/thesaurus`.
 
 ```stet
-import words/thesaurus { Counts, Options, Thesaurus }
+import words/thesaurus { Counts, GroupSettings, Options, Thesaurus }
 
 const sessions = """
   login browse cart pay_card receipt
@@ -41,6 +41,16 @@ fn main() {
     :tie(tokens) => Console.print("equally odd: {tokens.join(", ")}")
   }
 
+  // Browsing and searching keep the same company too, but aren't the same thing.
+  grouping = book.groups(GroupSettings { keep_apart: [["browse", "search"]] })
+  for group in grouping.groups {
+    Console.print("group: {group.members.join(", ")}, as all have {group.contexts[0].context}")
+  }
+
+  for token in ["pay_wallet", "search"] {
+    Console.print("index {token} as {grouping.group_of(token)?.headword() else token}")
+  }
+
   _ = book.substitutes("refund") catch lack { Console.print("{lack}") }
 }
 ```
@@ -49,6 +59,9 @@ substitute: pay_wallet, as both have cart (1 before)
 companion: cart (1 before), seen 2 times
 companion: receipt (1 after), seen 2 times
 odd: search, as it has less of cart (1 before)
+group: pay_card, pay_wallet, as all have cart (1 before)
+index pay_wallet as pay_card
+index search as search
 "refund" lacks evidence: it has 1 occurrence, and needs 2
 ```
 
@@ -56,8 +69,11 @@ That's examples/events.stet. To try a file of your own, with a sequence on each 
 
     stet build examples/explore.stet -o tmp/explore
     tmp/explore --window 2 FILE TOKEN...
+    tmp/explore --groups --keep-apart "receipt declined" FILE
 
 It names any tokens that lack evidence or have no associations, and gives the odd one out of the rest if three different tokens remain. For each context that it cites there, it says whether the odd one has more of it or less.
+
+With `--groups`, it then prints a line for each group, and how many tokens have no group or lack evidence. The settings are `--min-similarity`, `--min-shared-contexts`, `--allow-companions` and `--keep-apart`, which you can repeat.
 
 ## Calls
 
@@ -79,8 +95,34 @@ It names any tokens that lack evidence or have no associations, and gives the od
 | `odd_one_out(tokens, max_contexts = 5)` | `:odd`, with the contexts that it has `:less` or `:more` of than the others, or `:tie` if several are equally odd. It fails with `TooFewTokens` unless three are different, and then with `EmptyProfiles` if any has no associations. That failure's `tokens` has all such tokens, so you can drop them and ask again. |
 | `associations(token)` | Its whole profile. |
 | `has_evidence(token)` | Whether it was seen often enough. If not, the five calls above fail with `LacksEvidence`. |
+| `groups(settings, max_contexts = 5)` | All the groups of substitutes, as a `Grouping`. |
 
 `Options` has `min_occurrences` (5 by default), below which a token lacks evidence, and `min_times_in_context` (2), below which a context is dropped. Lower them for little data, and raise them for noisy data.
+
+## Groups
+
+| `GroupSettings` | Default | |
+|-|-|-|
+| `min_similarity` | 0.5 | Every two members are at least this similar, from 0 to 1. Falling short by 1e-9 or less counts as reaching it. |
+| `min_shared_contexts` | 2 | At least this many contexts, 1 or more, are associations of all the members at once. |
+| `allow_companions` | false | Unless it's true, no member is a companion of another, in either direction. |
+| `keep_apart` | no lists | No two members are in the same one of these lists. Repeated, rare and unknown tokens in them are harmless. |
+
+The two numbers have ranged types, as in `Options`, so one that's out of range doesn't compile, or panics. To check one that comes from outside, use `Similarity.of(x)` or `Threshold.of(n)`, which give none for it.
+
+A group is **sound** if it has two or more members, which all have evidence and meet those settings. Each token starts alone. The pairs are taken from the most similar down, with ties in byte order, and each joins its two tokens' groups if the result is sound.
+
+| `Grouping` | |
+|-|-|
+| `groups` | The groups, in their headwords' byte order. |
+| `ungrouped`, `lacking_evidence` | The tokens that have evidence but no group, and the supplied tokens that lack it, each in byte order. |
+| `group_of(token)` | Its group, or none, by one hash lookup. A rare or unknown token fails with `LacksEvidence`. |
+
+A `Group` has its `members`, with the most frequent first, and that one is its `headword()`. Its `similarity` is that of its least similar pair. `shared_count` says how many contexts all the members share, and `contexts` has the best of those, ranked by their weakest member's strength. Each has every member's `evidence`, in the members' order.
+
+**Read the groups before you use them as synonyms.** A group can hold opposites, since "receipt" and "declined" keep the same company, so put such tokens in `keep_apart`. A group can also arise by chance on thin evidence, as when two rare tokens each had the same two neighbors twice. Look at the `times` that it cites, and raise `min_shared_contexts` or the `Options` if they're low.
+
+On five million tokens, 100,000 of them different, grouping text that's like prose took 4 s and another 190 MB, where asking for every token's substitutes took 35 s. With the loosest settings it took 13 s. The two are closest, and take about the same time, on a vocabulary that's nothing but families. A family of 2,000 took from under a second to 3 s, by the size of its profiles. Each token holds only a batch of its best pairs at a time.
 
 ## How it scores
 
@@ -105,6 +147,9 @@ These hold for every call that returns.
 - **Nothing is missed.** A list of substitutes or companions has no repeats, and is never longer than `limit`. If it's shorter, it has every other token with evidence that qualifies: for substitutes, by sharing an association with yours, and for companions, by being the neighbor in one.
 - **Which lists get a verdict.** A list gets one exactly when three of its tokens are different, and every token has evidence and at least one association. If they all have evidence, it fails with `TooFewTokens` exactly when fewer than three are different. `EmptyProfiles` names exactly the list's tokens that have no associations, once each, in the order of their bytes.
 - **The odd one out.** The odd or tied tokens are from the list. A tie has no repeats, and is never of just one token. A context that it's said to have less of is an association of at least two of the others, and one that it's said to have more of is an association of its own.
+- **Every group is sound.** It has two or more members, all with evidence, and enough different contexts are associations of them all. No two are in the same list to keep apart, or are companions unless you allow it. The cosine of every two members' profiles reaches the least similarity, less 1e-9. That this cosine is exactly what `compare` gives is only tested.
+- **Every token has one place.** Each token that you supplied is in just one group or one of the two lists, and just once. It's in `lacking_evidence` exactly when it lacks evidence.
+- **What a group cites.** Every context that it cites is an association of each member, and was seen with that member exactly as often as is cited. It cites `shared_count` of them, or `max_contexts` if that's fewer.
 
 ## What's checked on every call
 
@@ -120,4 +165,6 @@ The proofs stop at floats. So these are compared with a slow, plain model (tests
 
 Those tests also cover `shared_count`, `is_also_companion`, that `shared_by` leaves nobody out, that a tie isn't empty, and that an answer with no limit cites each of its contexts once.
 
-Other tests cover the defaults, the failures' messages, the explorer's verdicts, which side is called `before`, `tokens`, `has_same_totals`, the order of ties and both sides of the margin for one. They also check that batches give the same answers to the last bit, find families that were planted in a noisy catalog, and run a million tokens. Scripts search for close calls in long lists, and check that a query doesn't take quadratic time on a very common token or a large vocabulary.
+Groupings are compared with the model on those generated sequences, and on 200 catalogs in which dozens of tokens compete. So it's only tested that the groups are the ones that the order of pairs defines, and so that any are found at all. The same goes for a group's `similarity` and `shared_count`, that it cites no context twice, every order in a grouping, and `group_of`.
+
+Other tests cover the defaults, the failures' messages, the explorer's verdicts and groups, which side is called `before`, `tokens`, `has_same_totals`, the order of ties and both sides of the margin for one. They also check that batches give the same answers to the last bit, find families that were planted in a noisy catalog, and run a million tokens. Scripts search for close calls in long lists, and check that a query doesn't take quadratic time on a very common token or a large vocabulary. Another times grouping against asking for substitutes, on five million tokens and on a family of 2,000. Its memory was only measured by hand.

@@ -1,5 +1,5 @@
 // Finds which events in a shop's log stand in for each other, and which go together.
-import thesaurus { Counts, Options, Thesaurus }
+import thesaurus { Counts, GroupSettings, Options, Thesaurus }
 
 const sessions = """
   login browse cart pay_card receipt
@@ -31,6 +31,16 @@ fn main() {
       Console.print("odd: {odd.token}, as it has {reason.outlier_has} of {reason.context}")
     }
     :tie(tokens) => Console.print("equally odd: {tokens.join(", ")}")
+  }
+
+  // Browsing and searching keep the same company too, but aren't the same thing.
+  grouping = book.groups(GroupSettings { keep_apart: [["browse", "search"]] })
+  for group in grouping.groups {
+    Console.print("group: {group.members.join(", ")}, as all have {group.contexts[0].context}")
+  }
+
+  for token in ["pay_wallet", "search"] {
+    Console.print("index {token} as {grouping.group_of(token)?.headword() else token}")
   }
 
   _ = book.substitutes("refund") catch lack { Console.print("{lack}") }
