@@ -174,9 +174,11 @@ fn Thesaurus.left_alone(self, ids: [TokenId], joined: Clusters) -> List<Text> {
 
   alone = ids.filter(id => joined.all[joined.homes[id]].members.size == 1)
   tokens = @spellings(alone)
+  prove every id: TokenId {
+    alone.has(id) == (id < @profiles.size and joined.all[joined.homes[id]].members.size == 1)
+  }
 
-  // Without this step, the proof needs the longer search.
-  prove every at, id in alone { @counts.id_of(tokens[at]) == id }
+  proof spellings_match_ids(self, alone, tokens)
   tokens
 }
 
@@ -353,6 +355,13 @@ spec fn Thesaurus.describes(self, group: Group, cluster: Cluster, max_contexts: 
     })
     and group.shared_count == cluster.shared.size
     and @cites_truly(group, max_contexts)
+}
+
+proof fn spellings_match_ids(book: Thesaurus, ids: [TokenId], tokens: [Text]) {
+  require tokens.size == ids.size, every at, id in ids { book.counts.id_of(tokens[at]) == id }
+  claim every token: Text {
+    tokens.has(token) == (book.counts.id_of(token) is some(id) and ids.has(id))
+  }
 }
 
 proof fn group_is_sound(
