@@ -1,5 +1,8 @@
 # Notes
 
+## Open questions
+- What should a merge do if only one side skips repeats? For now it's refused, and changes nothing, since rule 2 couldn't be kept: counts that don't skip repeats don't remember their sequences. It fails with `DifferentWindows`, even if the windows are equal, and the message gives the real reason. A failure of its own would be clearer, but a new type or field would stop some existing programs from compiling.
+
 ## Rules that must always hold
 1. My tokens are only neighbors if they were in the same sequence, within my window, and each is counted on its own side at its own distance.
 2. However I split my sequences into batches, I get exactly the same totals, and so the same answers.
@@ -12,9 +15,12 @@
 9. Every group is sound. It has two or more members, which all have evidence and share enough associations at once. Every two of them reach my least similarity, to within 1e-9, aren't in the same list to keep apart, and aren't companions in either direction unless I allow that.
 10. Every token that I supplied is in exactly one place: one group, the list of those with no group, or the list of those that lack evidence.
 11. Every context cited for a group was observed with each member, as often as it says.
+12. When I skip repeats, adding a sequence again changes no total and no answer, except how many were skipped.
+13. Two sequences that differ in any way are never taken for the same one.
 
 ## Other rules
 - Batches are merged within one run. Counts can't be saved.
+- When I skip repeats, a sequence that's in several batches is counted once, by rule 2. The number skipped is also the same as without batches.
 - Companions needn't share a neighbor. For rule 4, a companion cites the sides and distances at which the two tokens were seen together.
 - Answers with equal scores are in the order of their tokens' bytes.
 - Contexts of equal weight are in the order of their side (before, then after), their distance and their neighbor's bytes.
