@@ -27,26 +27,44 @@ internal data ContextKey { side: Side, neighbor: TokenId, distance: Distance }
 pub type Counts {
   // The greatest distance at which neighbors are counted, on each side.
   pub readonly window: Distance,
+  // Whether a sequence that has already been counted is skipped when it comes again.
+  pub readonly skip_repeats: Bool,
+  pub readonly repeats_skipped: Int = 0,
   // How often each token occurred. None is ever removed, so ids stay valid.
   internal readonly vocabulary: Map<Text, Int>,
   internal readonly pairs: Map<Pair, Int>,
+  // The sequences that have been counted, if repeats are skipped. Each is kept whole, since a hash
+  // alone could take two different ones for the same.
+  seen: Set<List<TokenId>> = Set(),
 }
   claim every pair, _ in @pairs {
     pair.first < @vocabulary.size and pair.second < @vocabulary.size
   }
 
-pub fn Counts.new(window: Distance) -> Counts {
+pub fn Counts.new(window: Distance, skip_repeats: Bool = false) -> Counts {
   claim result.window == window and result.exact_total() == 0
   claim every token: Text { result.occurrences(token) == 0 }
   claim every first: Text, second: Text, distance: Distance {
     result.times_followed(first, second, distance) == 0
   }
 
-  Counts { window, vocabulary: Map(), pairs: Map() }
+  Counts { window, skip_repeats, vocabulary: Map(), pairs: Map() }
 }
 
-// Counts one whole sequence, such as a sentence, a product's title or a session's events.
+// Counts one whole sequence, such as a sentence, a product's title or a session's events, unless
+// it's a repeat to skip.
 pub fn Counts.add(edit self, sequence: [Str]) {
+  if @skip_repeats and @has_seen(sequence) { @repeats_skipped += 1 } else { @count(sequence) }
+}
+
+fn Counts.has_seen(self, sequence: [Str]) -> Bool {
+  var ids = List<TokenId>()
+  for token in sequence { ids.push(@id_of(token) else return false) }
+
+  @seen.has(ids)
+}
+
+fn Counts.count(edit self, sequence: [Str]) {
   claim @window == old @window
   claim @exact_total() == (old self).exact_total() + sequence.size
   claim every token: Text {
@@ -62,6 +80,7 @@ pub fn Counts.add(edit self, sequence: [Str]) {
 
   ids = count_tokens(edit @vocabulary, sequence)
   count_pairs(edit @pairs, ids, @window)
+  if @skip_repeats { @seen.add(ids) }
   prove every first: Text, second: Text, distance: Distance {
     pairs_in(sequence, first, second, distance)
       == if @id_of(first) is some(a) and @id_of(second) is some(b) {
@@ -137,31 +156,37 @@ fn count_pairs_ending_at(edit pairs: Map<Pair, Int>, ids: [TokenId], at: Size, w
 }
 
 // Counts that were made with different windows can't be merged, since the narrower ones would seem
-// to have had no neighbors at the greater distances.
+// to have had no neighbors at the greater distances. If the two windows here are equal, it was
+// `skip_repeats` that differed. Callers name this type and list its fields, so a second failure or
+// another field would stop their programs from compiling.
 pub data DifferentWindows { window: Distance, batch_window: Distance }
 
 pub DifferentWindows is Shown {
   fn text(self) -> Text {
-    "can't merge a batch whose window is {@batch_window} into counts whose window is {@window}"
+    if @window == @batch_window {
+      "can't merge counts that skip repeats with counts that don't"
+    } else {
+      "can't merge a batch whose window is {@batch_window} into counts whose window is {@window}"
+    }
   }
 }
 
-// Adds the totals of a batch that was counted separately.
+// Takes in a batch that was counted separately, as if its sequences had been added here.
 pub fn Counts.merge(edit self, batch: Counts) fails DifferentWindows {
-  claim fails == (batch.window != old @window)
+  claim fails == (batch.window != old @window or batch.skip_repeats != old @skip_repeats)
   claim if fails { identical(self, old self) }
   claim @window == old @window
-  claim if succeeds {
+  claim if succeeds and not @skip_repeats {
     @exact_total() == (old self).exact_total() + batch.exact_total()
   }
 
-  claim if succeeds {
+  claim if succeeds and not @skip_repeats {
     every token: Text {
       @occurrences(token) == (old self).occurrences(token) + batch.occurrences(token)
     }
   }
 
-  claim if succeeds {
+  claim if succeeds and not @skip_repeats {
     every first: Text, second: Text, distance: Distance {
       @times_followed(first, second, distance)
         == (old self).times_followed(first, second, distance)
@@ -169,12 +194,23 @@ pub fn Counts.merge(edit self, batch: Counts) fails DifferentWindows {
     }
   }
 
-  if batch.window != @window {
+  if batch.window != @window or batch.skip_repeats != @skip_repeats {
     fail DifferentWindows { window: @window, batch_window: batch.window }
   }
 
-  new_ids = merge_tokens(edit @vocabulary, batch.vocabulary)
-  merge_pairs(edit @pairs, batch.pairs, new_ids)
+  if @skip_repeats {
+    @merge_sequences(batch)
+  } else {
+    new_ids = merge_tokens(edit @vocabulary, batch.vocabulary)
+    merge_pairs(edit @pairs, batch.pairs, new_ids)
+  }
+}
+
+// Adding the totals would count a sequence twice if both sides had it.
+fn Counts.merge_sequences(edit self, batch: Counts) {
+  for ids in batch.seen { @add(ids.map(id => batch.token(id))) }
+
+  @repeats_skipped += batch.repeats_skipped
 }
 
 // Returns the id that each of the batch's tokens has in the vocabulary.

@@ -3,6 +3,16 @@
 import thesaurus { Amount, Context, GroupSettings, Side }
 import ./samples { Corpus, Sequences, is_close }
 
+// What's left to count when repeats are skipped.
+pub fn without_repeats(sequences: Sequences) -> Sequences {
+  var kept = Sequences()
+  for sequence in sequences {
+    if not kept.has(sequence) { kept.push(sequence) }
+  }
+
+  kept
+}
+
 pub fn occurrences(sequences: Sequences, token: Str) -> Int {
   sequences.sum(sequence => sequence.count(each => each == token))
 }

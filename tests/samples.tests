@@ -13,8 +13,8 @@ pub fn spelled(letters: [List<Letter>]) -> Sequences {
 
 pub fn split(lines: [Str]) -> Sequences { lines.map(line => line.words().map(word => "{word}")) }
 
-pub fn counted(sequences: Sequences, window: Int) -> Counts {
-  var counts = Counts(window)
+pub fn counted(sequences: Sequences, window: Int, skip_repeats: Bool = false) -> Counts {
+  var counts = Counts(window, skip_repeats)
   for sequence in sequences { counts.add(sequence) }
   counts
 }
@@ -141,4 +141,12 @@ pub fn catalog() -> List<Text> {
     "ripe plantain bunch",
     "washer",
   ]) + ["steel screw m8", "steel nail"]
+}
+
+// Bolt and screw are each in five different titles. Shipping and returns are only in boilerplate.
+pub fn shop() -> List<Text> {
+  List.filled_by(5, at => "steel bolt m8 s{at + 1}")
+    + List.filled_by(5, at => "steel screw m8 s{at + 1}")
+    + List<Text>.filled(20, "steel screw m8 s1")
+    + five_each(["free shipping today", "free returns today"])
 }
