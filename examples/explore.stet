@@ -8,6 +8,7 @@ import thesaurus {
 // Shows each token's substitutes and companions, and the odd one out if there are three or more.
 data Explore {
   window: Distance = 2,                // how far to look on each side
+  skip_repeats: Bool,                  // count a repeated sequence only once
   groups: Bool,                        // also show all the groups of substitutes
   min_similarity: Similarity = 0.5,    // the least similarity within a group
   min_shared_contexts: Threshold = 2,  // how many contexts a group has to share
@@ -22,8 +23,9 @@ Explore is cli.Cli { file as "FILE", tokens as "TOKEN" }
 fn main() -> u8 {
   explore = cli.read<Explore>("explore") catch e { return cli.report(e) }
   text = io.read_text(explore.file.path())
-  var counts = Counts(explore.window)
+  var counts = Counts(explore.window, explore.skip_repeats)
   for line in text.lines() { counts.add(line.words().list()) }
+  if counts.skip_repeats { Console.print("Repeats skipped: {counts.repeats_skipped}") }
   book = Thesaurus(counts)
 
   for token in explore.tokens {

@@ -1,5 +1,5 @@
 import server/scenarios { run_command }
-import ../tests/samples { Letter, catalog, five_each, hardware, thesaurus_of }
+import ../tests/samples { Letter, catalog, five_each, hardware, shop, thesaurus_of }
 
 // Runs the explorer on those lines with a window of 1, and returns the lines that it prints.
 fn explored(lines: [Text], arguments: Str) -> List<Text> {
@@ -125,4 +125,43 @@ test "a setting that's out of range is refused" with scenarios {
     run = run_command("--groups {flag} {value} in")
     expect run.exit_code == 2 and run.stdout == "" and run.stderr.contains(flag)
   })
+}
+
+fn unevenly_spaced_shop() -> List<Text> {
+  var lines = shop()
+  lines[20] = "steel screw  m8 s1"
+  lines
+}
+
+test "--skip-repeats skips lines that only differ in their spacing" with scenarios {
+  expect explored(unevenly_spaced_shop(), "--skip-repeats --groups") == [
+    "Repeats skipped: 28",
+    "Groups",
+    "  bolt, screw            1.00  steel (1 before), m8 (1 after)",
+    "Tokens with no group: 2",
+    "Tokens that lack evidence: 9",
+  ]
+}
+
+test "without --skip-repeats, every line is counted" with scenarios {
+  expect explored(unevenly_spaced_shop(), "--groups") == [
+    "Groups",
+    "  returns, shipping       1.00  free (1 before), today (1 after)",
+    "  screw, bolt            1.00  steel (1 before), m8 (1 after)",
+    "Tokens with no group: 5",
+    "Tokens that lack evidence: 4",
+  ]
+}
+
+test "the number skipped comes first, even if it's 0" with scenarios {
+  expect explored([], "--skip-repeats") == ["Repeats skipped: 0"]
+
+  lines = shop()[..10]
+  expect explored(lines, "--skip-repeats bolt screw steel s1")
+    == ["Repeats skipped: 0"] + explored(lines, "bolt screw steel s1")
+}
+
+test "a blank line is an empty sequence, but the file's last newline doesn't start one"
+    with scenarios {
+  expect explored(["", "a b", " \t", "a b\n"], "--skip-repeats") == ["Repeats skipped: 2"]
 }
