@@ -36,13 +36,20 @@ pub type Counts {
   // The sequences that have been counted, if repeats are skipped. Each is kept whole, since a hash
   // alone could take two different ones for the same.
   seen: Set<List<TokenId>> = Set(),
+  // The same sequences as they were supplied, for the claims.
+  pub readonly remembered: ProofOnly<List<List<Text>>> = proof_only([]),
 }
+  claim @skip_repeats or (@repeats_skipped == 0 and @seen.is_empty())
+  claim @seen.size == @remembered.size
+    and every at in 0..@seen.size { are_ids_of(@seen.keys()[at], @remembered[at], @vocabulary) }
   claim every pair, _ in @pairs {
     pair.first < @vocabulary.size and pair.second < @vocabulary.size
   }
 
 pub fn Counts.new(window: Distance, skip_repeats: Bool = false) -> Counts {
   claim result.window == window and result.exact_total() == 0
+  claim result.skip_repeats == skip_repeats and result.repeats_skipped == 0
+  claim result.remembered == []
   claim every token: Text { result.occurrences(token) == 0 }
   claim every first: Text, second: Text, distance: Distance {
     result.times_followed(first, second, distance) == 0
@@ -54,10 +61,19 @@ pub fn Counts.new(window: Distance, skip_repeats: Bool = false) -> Counts {
 // Counts one whole sequence, such as a sentence, a product's title or a session's events, unless
 // it's a repeat to skip.
 pub fn Counts.add(edit self, sequence: [Str]) {
+  claim @window == old @window and @skip_repeats == old @skip_repeats
+  claim if @skip_repeats and (old @remembered).has(sequence) {
+    skipped_one(old self, self)
+  } else {
+    counted_once(sequence, old self, self)
+  }
+
   if @skip_repeats and @has_seen(sequence) { @repeats_skipped += 1 } else { @count(sequence) }
 }
 
 fn Counts.has_seen(self, sequence: [Str]) -> Bool {
+  claim result == @remembered.has(sequence)
+
   var ids = List<TokenId>()
   for token in sequence { ids.push(@id_of(token) else return false) }
 
@@ -65,22 +81,12 @@ fn Counts.has_seen(self, sequence: [Str]) -> Bool {
 }
 
 fn Counts.count(edit self, sequence: [Str]) {
-  claim @window == old @window
-  claim @exact_total() == (old self).exact_total() + sequence.size
-  claim every token: Text {
-    @occurrences(token) == (old self).occurrences(token) + sequence.count(each => each == token)
-  }
-
-  // Only this sequence's own pairs are added, so context never crosses from another.
-  claim every first: Text, second: Text, distance: Distance {
-    @times_followed(first, second, distance)
-      == (old self).times_followed(first, second, distance)
-        + if distance <= @window { pairs_in(sequence, first, second, distance) } else { 0 }
-  }
+  proved require not @remembered.has(sequence)
+  claim @window == old @window and @skip_repeats == old @skip_repeats
+  claim counted_once(sequence, old self, self)
 
   ids = count_tokens(edit @vocabulary, sequence)
   count_pairs(edit @pairs, ids, @window)
-  if @skip_repeats { @seen.add(ids) }
   prove every first: Text, second: Text, distance: Distance {
     pairs_in(sequence, first, second, distance)
       == if @id_of(first) is some(a) and @id_of(second) is some(b) {
@@ -90,6 +96,11 @@ fn Counts.count(edit self, sequence: [Str]) {
       }
   } by {
     ids_pair_up_like_tokens(@vocabulary, sequence, ids, first, second, distance)
+  }
+
+  if @skip_repeats {
+    @seen.add(ids)
+    @remembered = proof_only(@remembered + [sequence])
   }
 }
 
@@ -175,7 +186,11 @@ pub DifferentWindows is Shown {
 pub fn Counts.merge(edit self, batch: Counts) fails DifferentWindows {
   claim fails == (batch.window != old @window or batch.skip_repeats != old @skip_repeats)
   claim if fails { identical(self, old self) }
-  claim @window == old @window
+  claim @window == old @window and @skip_repeats == old @skip_repeats
+  claim if succeeds and @skip_repeats {
+    took_in(batch.remembered, batch.repeats_skipped, old self, self)
+  }
+
   claim if succeeds and not @skip_repeats {
     @exact_total() == (old self).exact_total() + batch.exact_total()
   }
@@ -208,7 +223,16 @@ pub fn Counts.merge(edit self, batch: Counts) fails DifferentWindows {
 
 // Adding the totals would count a sequence twice if both sides had it.
 fn Counts.merge_sequences(edit self, batch: Counts) {
-  for ids in batch.seen { @add(ids.map(id => batch.token(id))) }
+  proved require @skip_repeats
+  claim took_in(batch.remembered, batch.repeats_skipped, old self, self)
+
+  for next in 0..batch.seen.size {
+    invariant took_in(batch.remembered[..next], 0, old self, self)
+
+    sequence = batch.seen.key_at(next).map(id => batch.token(id))
+    prove sequence == batch.remembered[next]
+    @add(sequence)
+  }
 
   @repeats_skipped += batch.repeats_skipped
 }
@@ -326,6 +350,73 @@ pub spec fn Counts.beats_chance(self, token: Str, context: Context) -> Bool {
   places = @neighbors_at(token, context.side, context.distance)
   others_like_neighbor = @occurrences(context.neighbor) - Int(context.neighbor == token)
   @times_in(token, context) * (@exact_total() - 1) > places * others_like_neighbor
+}
+
+// Only this sequence's own tokens and pairs were added, so context never crosses from another.
+spec fn counted_once(sequence: [Str], before: Counts, after: Counts) -> Bool {
+  after.repeats_skipped == before.repeats_skipped
+    and after.remembered == before.remembered + if before.skip_repeats { [sequence] } else { [] }
+    and after.exact_total() == before.exact_total() + sequence.size
+    and (every token: Text {
+      after.occurrences(token) == before.occurrences(token) + sequence.count(each => each == token)
+    })
+    and every first: Text, second: Text, distance: Distance {
+      after.times_followed(first, second, distance)
+        == before.times_followed(first, second, distance)
+          + if distance <= before.window { pairs_in(sequence, first, second, distance) } else { 0 }
+    }
+}
+
+// Nothing changed but the number skipped.
+internal spec fn skipped_one(before: Counts, after: Counts) -> Bool {
+  after.repeats_skipped == before.repeats_skipped + 1
+    and identical(after.vocabulary, before.vocabulary)
+    and identical(after.pairs, before.pairs)
+    and after.remembered == before.remembered
+}
+
+// The sequences were added in turn, and `weeded` more repeats had already been left out of them.
+internal spec fn took_in(
+  sequences: [List<Text>],
+  weeded: Int,
+  before: Counts,
+  after: Counts,
+) -> Bool {
+  counted = if before.skip_repeats { unseen(sequences, before.remembered) } else { sequences }
+  gained(counted, before, after)
+    and after.skip_repeats == before.skip_repeats
+    and after.repeats_skipped == before.repeats_skipped + weeded + sequences.size - counted.size
+    and after.remembered == before.remembered + if before.skip_repeats { counted } else { [] }
+}
+
+// The first copy of each sequence that isn't known.
+internal spec fn unseen(sequences: [List<Text>], known: [List<Text>]) -> [List<Text>] {
+  claim every each: List<Text> {
+    result.has(each) == (sequences.has(each) and not known.has(each))
+  }
+
+  last = sequences.last() else return []
+  earlier = unseen(sequences[..sequences.size - 1], known)
+  if (known + earlier).has(last) { earlier } else { earlier + [last] }
+}
+
+spec fn gained(sequences: [List<Text>], before: Counts, after: Counts) -> Bool {
+  after.window == before.window
+    and after.exact_total() == before.exact_total() + sequences.sum(sequence => sequence.size)
+    and (every token: Text {
+      after.occurrences(token)
+        == before.occurrences(token)
+          + sequences.sum(sequence => sequence.count(each => each == token))
+    })
+    and every first: Text, second: Text, distance: Distance {
+      after.times_followed(first, second, distance)
+        == before.times_followed(first, second, distance)
+          + if distance <= before.window {
+            sequences.sum(sequence => pairs_in(sequence, first, second, distance))
+          } else {
+            0
+          }
+    }
 }
 
 internal spec fn ContextKey.paired_with(self, token: TokenId) -> Pair {

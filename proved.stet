@@ -1,5 +1,5 @@
 // Laws about several calls. This file is only here for its proofs, and users can't import it.
-import ./counting { Counts, Distance, pairs_in }
+import ./counting { Counts, Distance, skipped_one, took_in, unseen }
 import ./thesaurus { Options, Thesaurus }
 
 pub type Sequence = List<Str>
@@ -12,12 +12,15 @@ pub fn batches_give_the_same_totals(earlier: Counts, batch: [Sequence]) -> Proof
   var together = copy earlier
   add_all(edit together, batch)
 
-  var apart = Counts(earlier.window), merged = copy earlier
+  var apart = Counts(earlier.window, earlier.skip_repeats), merged = copy earlier
   add_all(edit apart, batch)
   merged.merge(apart)
+  proof weeding_first_changes_nothing(batch, earlier.remembered)
 
   proof_only(
     merged.exact_total() == together.exact_total()
+      and merged.repeats_skipped == together.repeats_skipped
+      and merged.remembered == together.remembered
       and (every token: Text { merged.occurrences(token) == together.occurrences(token) })
       and every first: Text, second: Text,
     distance: Distance {
@@ -60,27 +63,51 @@ pub fn evidence_follows_the_sequences(
   Thesaurus(counts, options).has_evidence(token)
 }
 
-fn add_all(edit counts: Counts, sequences: [Sequence]) {
-  claim gained(sequences, old counts, counts)
+// A sequence is skipped exactly when that was chosen and the very same one was supplied before.
+// Then nothing changes but the number skipped, and otherwise none of its tokens is lost.
+pub fn only_repeats_are_skipped(
+  earlier: [Sequence],
+  next: Sequence,
+  window: Distance,
+  skip_repeats: Bool,
+) -> ProofOnly<Bool> {
+  claim result
 
-  for sequence in sequences { counts.add(sequence) }
+  var before = Counts(window, skip_repeats)
+  add_all(edit before, earlier)
+  var after = copy before
+  after.add(next)
+
+  proof_only(
+    if skip_repeats and earlier.has(next) {
+      skipped_one(before, after)
+    } else {
+      after.repeats_skipped == before.repeats_skipped
+        and after.exact_total() == before.exact_total() + next.size
+    }
+  )
 }
 
-spec fn gained(sequences: [Sequence], before: Counts, after: Counts) -> Bool {
-  after.window == before.window
-    and after.exact_total() == before.exact_total() + sequences.sum(sequence => sequence.size)
-    and (every token: Text {
-      after.occurrences(token)
-        == before.occurrences(token)
-          + sequences.sum(sequence => sequence.count(each => each == token))
-    })
-    and every first: Text, second: Text, distance: Distance {
-      after.times_followed(first, second, distance)
-        == before.times_followed(first, second, distance)
-          + if distance <= before.window {
-            sequences.sum(sequence => pairs_in(sequence, first, second, distance))
-          } else {
-            0
-          }
-    }
+fn add_all(edit counts: Counts, sequences: [Sequence]) {
+  claim took_in(sequences, 0, old counts, counts)
+
+  for at, sequence in sequences {
+    invariant took_in(sequences[..at], 0, old counts, counts)
+
+    counts.add(sequence)
+  }
+}
+
+proof fn weeding_first_changes_nothing(batch: [Sequence], known: [List<Text>]) {
+  claim unseen(unseen(batch, []), known) == unseen(batch, known)
+
+  if batch.last() is some(last) {
+    earlier = batch[..batch.size - 1]
+    weeding_first_changes_nothing(earlier, known)
+
+    // The search is slow without this step.
+    weeded = unseen(earlier, [])
+    prove unseen(weeded + [last], known)
+      == unseen(weeded, known) + if known.has(last) or weeded.has(last) { [] } else { [last] }
+  }
 }
