@@ -75,16 +75,19 @@ It names any tokens that lack evidence or have no associations, and gives the od
 
 With `--groups`, it then prints a line for each group, and how many tokens have no group or lack evidence. The settings are `--min-similarity`, `--min-shared-contexts`, `--allow-companions` and `--keep-apart`, which you can repeat.
 
+With `--skip-repeats`, it counts each different sequence once, whatever its spacing, and first prints `Repeats skipped: N`. A blank line is an empty sequence.
+
 ## Calls
 
 | Counting | |
 |-|-|
-| `Counts(window)` | Empty counts, which look 1 or more places to each side. |
+| `Counts(window, skip_repeats = false)` | Empty counts, which look 1 or more places to each side. Both choices are fields that you can read, and never change. |
 | `add(sequence)` | Counts one whole sequence. A token is any text, so splitting and letter case are up to you. |
-| `merge(batch)` | Adds counts that were made separately, or fails with `DifferentWindows`. |
+| `merge(batch)` | Adds counts that were made separately, or fails with `DifferentWindows` if their `window` or their `skip_repeats` differs. |
+| `repeats_skipped` | How many sequences were skipped. It's always 0 unless you skip repeats. |
 | `tokens()`, `occurrences(token)`, `total_occurrences()` | The totals for tokens. |
 | `times_in(token, context)`, `times_followed(first, second, distance)` | The totals for neighbors. |
-| `has_same_totals(other)` | Compares two counts. |
+| `has_same_totals(other)` | Compares two counts, ignoring `skip_repeats` and `repeats_skipped`. |
 
 | Asking | |
 |-|-|
@@ -98,6 +101,14 @@ With `--groups`, it then prints a line for each group, and how many tokens have 
 | `groups(settings, max_contexts = 5)` | All the groups of substitutes, as a `Grouping`. |
 
 `Options` has `min_occurrences` (5 by default), below which a token lacks evidence, and `min_times_in_context` (2), below which a context is dropped. Lower them for little data, and raise them for noisy data.
+
+## Skipping repeats
+
+Use `Counts(window: 2, skip_repeats: true)` when a copy tells you nothing new, as when sellers paste the same title into a catalog. Otherwise five copies give all its tokens evidence, and boilerplate turns up as synonyms. Leave it off when repeats are real evidence, as the sessions in an event log are.
+
+A repeat has exactly the same tokens, by their bytes and in the same order, as any sequence that's already been counted, even an empty one. It adds 1 to `repeats_skipped`, and nothing else. If you count in batches, make the same choice for all of them. A sequence that's in several is then counted once. To do that, a merge goes through the batch's different sequences, which takes about as long as counting them.
+
+**It costs memory,** since every different sequence is kept for as long as the counts or their thesaurus are. That's about 4 bytes for each token and 50 to 60 for each sequence. Repeats cost nothing, and nothing is kept with the choice off. Five million tokens with hardly any repeats took another 45 MB in sequences of ten, and 160 MB in sequences of two. Counting and profiling them took 2 to 4 s.
 
 ## Groups
 
@@ -138,8 +149,9 @@ Those ten million tokens, 100,000 of them different, took 4 s and 700 MB to coun
 ## What's proved
 
 These hold for every call that returns.
-- **Counting.** Adding a sequence adds exactly its own tokens, its length, and its own pairs within the window. Two tokens that never share a sequence are never neighbors.
-- **Batches.** Merging adds up the totals for every token and pair, and the grand total, so counting in batches gives the same ones (proved.stet). A merge is refused exactly when the windows differ, and then changes nothing.
+- **Counting.** Adding a sequence that isn't skipped adds exactly its own tokens, its length, and its own pairs within the window. Two tokens that never share a sequence are never neighbors.
+- **Repeats.** A sequence is skipped exactly when you chose that and supplied the very same one before, so two that differ are never confused. Skipping adds 1 to `repeats_skipped`, and changes no total. That the same totals give the same answers is only tested. With the choice off, none is skipped or kept.
+- **Batches.** Merging adds up the totals for every token and pair, and the grand total. If you skip repeats, it adds those of just the sequences that are new. Either way, counting in batches gives the same totals and the same number skipped (proved.stet). A merge is refused exactly when the windows or the choices to skip differ, and then changes nothing.
 - **Rare tokens.** A token has evidence exactly when you supplied it at least `min_occurrences` times. A query fails with `LacksEvidence` exactly when one of its tokens has none, and reports the first, with its true count. No such token is offered as a substitute or a companion, and nor is the token that you asked about.
 - **Chance.** `associations` lists, once each, exactly the contexts that the token had more often than chance, and at least `min_times_in_context` times. Chance is worked out from the counts above, in whole numbers (`Counts.beats_chance`).
 - **What's cited.** Every context cited for a substitute or a comparison is such an association of both tokens. Every one cited for a companion is an association of your token, with the companion as its neighbor. Each was seen exactly as often as is cited.
@@ -167,4 +179,6 @@ Those tests also cover `shared_count`, `is_also_companion`, that `shared_by` lea
 
 Groupings are compared with the model on those generated sequences, and on 200 catalogs in which dozens of tokens compete. So it's only tested that the groups are the ones that the order of pairs defines, and so that any are found at all. The same goes for a group's `similarity` and `shared_count`, that it cites no context twice, every order in a grouping, and `group_of`.
 
-Other tests cover the defaults, the failures' messages, the explorer's verdicts and groups, which side is called `before`, `tokens`, `has_same_totals`, the order of ties and both sides of the margin for one. They also check that batches give the same answers to the last bit, find families that were planted in a noisy catalog, and run a million tokens. Scripts search for close calls in long lists, and check that a query doesn't take quadratic time on a very common token or a large vocabulary. Another times grouping against asking for substitutes, on five million tokens and on a family of 2,000. Its memory was only measured by hand.
+Skipping repeats is tested to give the same associations, substitutes, companions and groups as weeding them out by hand. A script times it on five million tokens. Its memory was only measured by hand.
+
+Other tests cover the defaults, the failures' messages, the explorer's verdicts, groups and number skipped, which side is called `before`, `tokens`, `has_same_totals`, the order of ties and both sides of the margin for one. They also check that batches give the same answers to the last bit, find families that were planted in a noisy catalog, and run a million tokens. Scripts search for close calls in long lists, and check that a query doesn't take quadratic time on a very common token or a large vocabulary. Another times grouping against asking for substitutes, on five million tokens and on a family of 2,000. Its memory was only measured by hand.
