@@ -108,7 +108,7 @@ Use `Counts(window: 2, skip_repeats: true)` when a copy tells you nothing new, a
 
 A repeat has exactly the same tokens, by their bytes and in the same order, as any sequence that's already been counted, even an empty one. It adds 1 to `repeats_skipped`, and nothing else. If you count in batches, make the same choice for all of them. A sequence that's in several is then counted once. To do that, a merge goes through the batch's different sequences, which takes about as long as counting them.
 
-**It costs memory,** since every different sequence is kept for as long as the counts or their thesaurus are. That's about 4 bytes for each token and 50 to 60 for each sequence. Repeats cost nothing, and nothing is kept with the choice off. Five million tokens with hardly any repeats took another 45 MB in sequences of ten, and 160 MB in sequences of two. Counting and profiling them took 2 to 4 s.
+**It costs memory,** since every different sequence is kept for as long as the counts or their thesaurus are. That's about 4 bytes for each token and 50 to 60 for each sequence. Repeats cost nothing, and nothing is kept with the choice off. Five million tokens with hardly any repeats took another 45 MB in sequences of ten, and 160 MB in sequences of two. Counting and profiling them took 2 to 5 s.
 
 ## Groups
 
