@@ -1,0 +1,54 @@
+# Reviews
+
+## 2027-01-08, at 20cb4c0
+
+I found no wrong answer, lost data or panic. Both bugs are in how long `groups` takes, and need large input.
+
+### What I tried
+- About 6,900 random corpora against a model of my own, with many ties, up to 500 competing tokens, nested batches, repeats skipped or not, and varied options and settings. Totals, substitutes, companions, odd ones out and groups all agreed.
+- README.md's example in a new program, and one caller against the package from before and after `skip_repeats`.
+- Skipping repeats among five million tokens, in sequences of 1 to five million. Counting took under 2 s, and about the memory that README.md gives.
+- The explorer on the ticket's shop, an empty file, a pipe, a byte order mark, CR LF, tabs, bad UTF-8, tokens with commas or dashes, and settings at and past their limits.
+- Timing groups on families of 2 to 20,000, and with several kinds of list to keep apart.
+
+### Bugs
+**1. Keeping two kinds of part apart takes minutes.** Say that metric parts may be grouped with each other, and so may imperial ones, but never one of each. The only way to ask for that is a list for each such pair.
+
+```stet
+var rng = random.new(1), counts = Counts(1), keep_apart = List<List<Text>>()
+for n in 0..size {
+  for _ in 0..100 { counts.add(["shop{rng.below(25)}", "p{n}", "shelf{rng.below(25)}"]) }
+}
+for a in 0..size / 2 {
+  for b in size / 2..size { keep_apart.push(["p{a}", "p{b}"]) }
+}
+grouping = Thesaurus(counts).groups(GroupSettings { keep_apart })
+```
+
+It should take seconds. The ticket for groups (TICKET.md at 2269eed) allows any number of lists, and says that a family of 2,000 should take seconds. README.md gives up to 3 s. A million such lists took only 0.6 s when each part was just five of "order PART today". Here `groups` took:
+
+| `size` | Lists | Without them | With them |
+|-|-|-|-|
+| 1,000 | 250,000 | 0.07 s | 4 s |
+| 2,000 | 1,000,000 | 0.3 s | 71 s |
+| 3,000 | 2,250,000 | 0.6 s | 310 s |
+
+**2. With one very large family, grouping takes nearly twice as long as asking for every token's substitutes.** This Python prints five million tokens, 100,000 of them different. Count its lines with a window of 1, and use the defaults for the rest.
+
+```python
+for i in range(15000):
+    for s in range(100): print(f"shop{s//2} part{i} shelf{s//2}")
+    for _ in range(2 + i % 20): print(f"code{i} part{i}")
+for i in range(155000): print(f"word{i % 69900}")
+```
+
+The same ticket says that at this size grouping should take no longer than that, and README.md says that at their closest the two take about the same time. In two runs, `groups` took 93 and 102 s, and the substitutes of every token with evidence took 54 and 49 s.
+
+### For the owner to decide
+- **Should the defaults let chance make so many groups?** README.md warns that one can arise by chance, but not how often. I drew five million tokens at random from 100,000, the nth with a weight of 1/n, in sequences of ten. With a window of 2 there were 3,643 groups, holding 31,460 tokens, and the largest had 667. Raising `min_shared_contexts` to 3, as README.md suggests, left 1,401. Raising `min_times_in_context` to 3 instead, which it also suggests, gave more: 5,032.
+- **Should it count that a token nearly always ends its sequence?** With a window of 1, take 998 of "menu logout", 2 of "menu logout cart" and 1,000 of "menu browse cart". Browse and logout are a group at 1.00, though cart follows one every time and the other once in 500. Only the places that hold a neighbor go into a strength.
+- **Is it enough to warn of opposites?** Five each of "pay receipt done" and "pay declined done" give a group at 1.00, so receipt's headword is declined. README.md says to keep such tokens apart.
+- **Should the explorer split at no-break spaces?** Titles pasted from web pages may have them. "a b" with a no-break or an ideographic space is one token, so `--skip-repeats` doesn't take it for a repeat of plain "a b". README.md says "whatever its spacing".
+- **Should the explorer warn of a list that keeps nothing apart?** `--keep-apart bolt,screw` is one unknown token, and `--keep-apart bolt --keep-apart screw` is two lists of one. Both leave bolt and screw in one group, and say nothing.
+
+I also tried the open question in NOTES.md. Merging a batch that skips repeats into counts that don't fails with `DifferentWindows`, whose windows are both 1. Its message is right, so only a caller who words their own from those fields is misled.
