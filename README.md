@@ -148,18 +148,18 @@ Those ten million tokens, 100,000 of them different, took 4 s and 700 MB to coun
 
 ## What's proved
 
-These hold for every call that returns.
+These hold for every call that returns. They don't say that any score is right, or that an answer is the best one. That's [only tested](#whats-only-tested).
 - **Counting.** Adding a sequence that isn't skipped adds exactly its own tokens, its length, and its own pairs within the window. Two tokens that never share a sequence are never neighbors.
-- **Repeats.** A sequence is skipped exactly when you chose that and supplied the very same one before, so two that differ are never confused. Skipping adds 1 to `repeats_skipped`, and changes no total. That the same totals give the same answers is only tested. With the choice off, none is skipped or kept.
+- **Repeats.** A sequence is skipped exactly when you chose to skip repeats and supplied the very same one before, so two that differ are never confused. Skipping adds 1 to `repeats_skipped`, and changes no total. With the choice off, no sequence is skipped, or kept in memory.
 - **Batches.** Merging adds up the totals for every token and pair, and the grand total. If you skip repeats, it adds those of just the sequences that are new. Either way, counting in batches gives the same totals and the same number skipped (proved.stet). A merge is refused exactly when the windows or the choices to skip differ, and then changes nothing.
-- **Rare tokens.** A token has evidence exactly when you supplied it at least `min_occurrences` times. A query fails with `LacksEvidence` exactly when one of its tokens has none, and reports the first, with its true count. No such token is offered as a substitute or a companion, and nor is the token that you asked about.
-- **Chance.** `associations` lists, once each, exactly the contexts that the token had more often than chance, and at least `min_times_in_context` times. Chance is worked out from the counts above, in whole numbers (`Counts.beats_chance`).
+- **Rare tokens.** A token has evidence exactly when it was counted at least `min_occurrences` times, which leaves out skipped repeats. Asking a `Thesaurus` about tokens fails with `LacksEvidence` exactly when one of them lacks it, and reports the first, with its true count. No such token is offered as a substitute or a companion, and nor is the token that you asked about.
+- **Chance.** `associations` lists, once each, exactly the contexts that the token had more often than chance, and at least `min_times_in_context` times. Chance is worked out from the counts, with no rounding.
 - **What's cited.** Every context cited for a substitute or a comparison is such an association of both tokens. Every one cited for a companion is an association of your token, with the companion as its neighbor. Each was seen exactly as often as is cited.
 - **Something is cited.** Unless `max_contexts` is 0, every substitute and companion cites a context, and so does every comparison whose similarity isn't 0. No answer cites more than `max_contexts`.
-- **Nothing is missed.** A list of substitutes or companions has no repeats, and is never longer than `limit`. If it's shorter, it has every other token with evidence that qualifies: for substitutes, by sharing an association with yours, and for companions, by being the neighbor in one.
+- **Only the limit leaves a token out.** A list of substitutes or companions has no repeats, and is never longer than `limit`. If it's shorter, it has every other token with evidence that qualifies: for substitutes, by sharing an association with yours, and for companions, by being the neighbor in one.
 - **Which lists get a verdict.** A list gets one exactly when three of its tokens are different, and every token has evidence and at least one association. If they all have evidence, it fails with `TooFewTokens` exactly when fewer than three are different. `EmptyProfiles` names exactly the list's tokens that have no associations, once each, in the order of their bytes.
-- **The odd one out.** The odd or tied tokens are from the list. A tie has no repeats, and is never of just one token. A context that it's said to have less of is an association of at least two of the others, and one that it's said to have more of is an association of its own.
-- **Every group is sound.** It has two or more members, all with evidence, and enough different contexts are associations of them all. No two are in the same list to keep apart, or are companions unless you allow it. The cosine of every two members' profiles reaches the least similarity, less 1e-9. That this cosine is exactly what `compare` gives is only tested.
+- **What a verdict names.** The odd or tied tokens are from the list. A tie has no repeats, and is never of just one token. A context that the odd one is said to have less of is an association of at least two of the others, and one that it's said to have more of is an association of its own.
+- **Every group is sound.** It has two or more members, all with evidence, and at least `min_shared_contexts` contexts are associations of them all. No two are in the same list to keep apart, or are companions unless you allow it. The similarity that's worked out for every two members reaches `min_similarity`, to within 1e-9. That it's worked out correctly, and is what `compare` gives, is only tested.
 - **Every token has one place.** Each token that you supplied is in just one group or one of the two lists, and just once. It's in `lacking_evidence` exactly when it lacks evidence.
 - **What a group cites.** Every context that it cites is an association of each member, and was seen with that member exactly as often as is cited. It cites `shared_count` of them, or `max_contexts` if that's fewer.
 
@@ -179,6 +179,6 @@ Those tests also cover `shared_count`, `is_also_companion`, that `shared_by` lea
 
 Groupings are compared with the model on those generated sequences, and on 200 catalogs in which dozens of tokens compete. So it's only tested that the groups are the ones that the order of pairs defines, and so that any are found at all. The same goes for a group's `similarity` and `shared_count`, that it cites no context twice, every order in a grouping, and `group_of`.
 
-Skipping repeats is tested to give the same associations, substitutes, companions and groups as weeding them out by hand. A script times it on five million tokens. Its memory was only measured by hand.
+For batches and repeats, the totals are proved, and it's only tested that the same totals give the same answers. In those tests, batches change no answer, even in its last bit, and skipping repeats gives the same associations, substitutes, companions and groups as weeding them out by hand. A script times skipping on five million tokens. Its memory was only measured by hand.
 
-Other tests cover the defaults, the failures' messages, the explorer's verdicts, groups and number skipped, which side is called `before`, `tokens`, `has_same_totals`, the order of ties and both sides of the margin for one. They also check that batches give the same answers to the last bit, find families that were planted in a noisy catalog, and run a million tokens. Scripts search for close calls in long lists, and check that a query doesn't take quadratic time on a very common token or a large vocabulary. Another times grouping against asking for substitutes, on five million tokens and on a family of 2,000. Its memory was only measured by hand.
+Other tests cover the defaults, the failures' messages, the explorer's verdicts, groups and number skipped, which side is called `before`, `tokens`, `has_same_totals`, the order of ties, and odd ones out that are just inside or outside a tie. They also find families that were planted in a noisy catalog, and run a million tokens. Scripts search for close calls in long lists, and check that a query doesn't take quadratic time on a very common token or a large vocabulary. Another times grouping against asking for substitutes, on five million tokens and on a family of 2,000. Its memory was only measured by hand.
