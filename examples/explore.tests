@@ -3,12 +3,16 @@ import ../tests/samples { Letter, catalog, five_each, hardware, shop, thesaurus_
 
 // Runs the explorer on those lines with a window of 1, and returns the lines that it prints.
 fn explored(lines: [Text], arguments: Str) -> List<Text> {
-  text = lines.join("\n")
-  var printed = List<Text>()
+  output(lines.join("\n"), arguments).lines().map(line => "{line}")
+}
+
+// All that the explorer prints for a file that holds this text.
+fn output(text: Str, arguments: Str) -> Text {
+  var printed = ""
   scenarios.run(main, autostart: false, files: [("in", text.bytes)], () => {
     run = run_command("--window 1 in {arguments}")
     expect run.exit_code == 0 and run.stderr == ""
-    printed = run.stdout.lines().map(line => "{line}")
+    printed = run.stdout
   })
 
   printed
@@ -164,4 +168,25 @@ test "the number skipped comes first, even if it's 0" with scenarios {
 test "a blank line is an empty sequence, but the file's last newline doesn't start one"
     with scenarios {
   expect explored(["", "a b", " \t", "a b\n"], "--skip-repeats") == ["Repeats skipped: 2"]
+}
+
+test "a line ends at LF, CR LF or a lone CR" with scenarios {
+  ending = each("\n", "\r\n", "\r")
+  text = "a b{ending}c d{ending}".repeat(5)
+  expect output(text, "b c").lines() == [
+    "Substitutes for b",
+    "Companions of b",
+    "  a                      5.98  a (1 before)",
+    "Substitutes for c",
+    "Companions of c",
+    "  d                      5.98  d (1 after)",
+  ]
+
+  expect output(text, "--skip-repeats") == "Repeats skipped: 8\n"
+}
+
+test "a file may mix its endings, and CR LF is just one" with scenarios {
+  (text, skipped) =
+    each(("a b\r\na b\ra b\na b\r", 3), ("a b\r\rc d\r\r", 1), ("a b\r\n\r\nc d\r\n", 0))
+  expect output(text, "--skip-repeats") == "Repeats skipped: {skipped}\n"
 }
