@@ -1,5 +1,6 @@
 import server/scenarios { run_command }
-import ../tests/samples { Letter, catalog, five_each, hardware, shop, thesaurus_of }
+import ../tests/model
+import ../tests/samples { Letter, catalog, five_each, hardware, shop, spelled, thesaurus_of }
 
 // Runs the explorer on those lines with a window of 1, and returns the lines that it prints.
 fn explored(lines: [Text], arguments: Str) -> List<Text> {
@@ -189,4 +190,42 @@ test "a file may mix its endings, and CR LF is just one" with scenarios {
   (text, skipped) =
     each(("a b\r\na b\ra b\na b\r", 3), ("a b\r\rc d\r\r", 1), ("a b\r\n\r\nc d\r\n", 0))
   expect output(text, "--skip-repeats") == "Repeats skipped: {skipped}\n"
+}
+
+table Ending | characters: Str {
+  lf         | "\n"
+  cr         | "\r"
+  cr_lf      | "\r\n"
+}
+
+data Line { letters: List<Letter>, ending: Ending }
+
+fn file_of(lines: [Line]) -> Text {
+  var text = ""
+  for line in lines {
+    text.add(line.letters.map(letter => letter.name).join(" "))
+
+    // Without a space, an empty line's LF would make one ending with the CR before it.
+    if text.ends_with("\r") and line.ending is :lf { text.add(" ") }
+    text.add(line.ending.characters)
+  }
+
+  text
+}
+
+test "each line is one sequence, however it ends" (drawn: List<Line>) with scenarios {
+  lines = drawn.flat_map(line => List.filled(5, line))
+  sequences = spelled(lines.map(line => line.letters))
+  text = each("", "\u{feff}") + file_of(lines)
+  skipped = sequences.size - model.without_repeats(sequences).size
+  expect output(text, "--skip-repeats") == "Repeats skipped: {skipped}\n"
+
+  plain = file_of(lines.map(line => Line { ..line, ending: :lf }))
+  expect output(text, "--groups a b c d e") == output(plain, "--groups a b c d e")
+
+  for row in (output(text, "a").cut_text("Companions of a\n").1 else "").lines() {
+    if not row.starts_with("  ") { continue }
+    companion = try row.words().first()
+    expect sequences.any(sequence => sequence.has("a") and sequence.has(companion))
+  }
 }
