@@ -71,6 +71,8 @@ That's examples/events.stet. To try a file of your own, with a sequence on each 
     tmp/explore --window 2 FILE TOKEN...
     tmp/explore --groups --keep-apart "receipt declined" FILE
 
+A line ends at LF, CR or CR LF.
+
 It names any tokens that lack evidence or have no associations, and gives the odd one out of the rest if three different tokens remain. For each context that it cites there, it says whether the odd one has more of it or less.
 
 With `--groups`, it then prints a line for each group, and how many tokens have no group or lack evidence. The settings are `--min-similarity`, `--min-shared-contexts`, `--allow-companions` and `--keep-apart`, which you can repeat.

@@ -22,7 +22,7 @@ Explore is cli.Cli { file as "FILE", tokens as "TOKEN" }
 
 fn main() -> u8 {
   explore = cli.read<Explore>("explore") catch e { return cli.report(e) }
-  text = io.read_text(explore.file.path())
+  text = with_line_feeds(io.read_text(explore.file.path()))
   var counts = Counts(explore.window, explore.skip_repeats)
   for line in text.lines() { counts.add(line.words().list()) }
   if counts.skip_repeats { Console.print("Repeats skipped: {counts.repeats_skipped}") }
@@ -43,6 +43,9 @@ fn main() -> u8 {
   if explore.groups { print_groups(book, explore.group_settings()) }
   0
 }
+
+// A line may also end at CR LF or a lone CR, and `lines` doesn't know the second.
+fn with_line_feeds(text: Str) -> Text { text.replace("\r\n", "\n").replace("\r", "\n") }
 
 fn Explore.group_settings(self) -> GroupSettings {
   GroupSettings {
