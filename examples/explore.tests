@@ -229,3 +229,30 @@ test "each line is one sequence, however it ends" (drawn: List<Line>) with scena
     expect sequences.any(sequence => sequence.has("a") and sequence.has(companion))
   }
 }
+
+const clearing_screw = "\u{1b}[2Jscrew"
+
+test "a control character is escaped in answers and in what they cite" with scenarios {
+  lines = five_each(["steel bolt m8", "steel {clearing_screw} m8"])
+  expect explored(lines, "bolt")[1]
+    == `  \x1b[2Jscrew           1.00  steel (1 before), m8 (1 after)`
+  expect explored(lines, "steel")[2] == `  \x1b[2Jscrew           4.10  \x1b[2Jscrew (1 after)`
+}
+
+test "matching and order go by the real token, and other characters print as they are"
+    with scenarios {
+  pair = five_each(["steel bolt m8", "steel {clearing_screw} m8"])
+  expect grouped(pair, "--keep-apart 'bolt {clearing_screw}'") == []
+  expect grouped(pair, `--keep-apart 'bolt \x1b[2Jscrew'`) == [`\x1b[2Jscrew, bolt`]
+
+  titles = ["Bolt", "écrou", `a\b`, clearing_screw].map(token => "steel {token} m8")
+  expect grouped(five_each(titles), "") == [`\x1b[2Jscrew, Bolt, a\b, écrou`]
+}
+
+test "a control character is escaped in headings and refusals" with scenarios {
+  lines = five_each(["x\u{9b}y"])
+  expect explored(lines, "'no\u{7f}'")
+    == [`"no\x7f" lacks evidence: it has 0 occurrences, and needs 5`]
+  expect explored(lines, "'x\u{9b}y'")
+    == [`Substitutes for x\x9by`, `Companions of x\x9by`, `"x\x9by" has no associations to compare`]
+}
