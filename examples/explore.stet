@@ -5,6 +5,10 @@ import thesaurus {
   Counts, Distance, EmptyProfiles, GroupSettings, Similarity, Thesaurus, Threshold,
 }
 
+// No token can send a control character to the terminal. The cli library escapes its own messages.
+claim before Console.print(line) { is_printable(line) }
+claim never uses Console except [Console.print, cli.read, cli.report]
+
 // Shows each token's substitutes and companions, and the odd one out if there are three or more.
 data Explore {
   window: Distance = 2,                // how far to look on each side
@@ -97,4 +101,8 @@ fn print_groups(book: Thesaurus, settings: GroupSettings) {
 
 fn print_row(token: Str, score: F64, reasons: [Text]) {
   Console.print("  {token.pad_end(16)} {score.to_fixed(2).pad_start(10)}  {reasons.join(", ")}")
+}
+
+spec fn is_printable(text: Str) -> Bool {
+  every char in text.char_list() { Int(char) > 0x1f and not 0x7f <= Int(char) <= 0x9f }
 }

@@ -1,3 +1,4 @@
+import shlex
 import server/scenarios { run_command }
 import ../tests/model
 import ../tests/samples { Letter, catalog, five_each, hardware, shop, spelled, thesaurus_of }
@@ -255,4 +256,43 @@ test "a control character is escaped in headings and refusals" with scenarios {
     == [`"no\x7f" lacks evidence: it has 0 occurrences, and needs 5`]
   expect explored(lines, "'x\u{9b}y'")
     == [`Substitutes for x\x9by`, `Companions of x\x9by`, `"x\x9by" has no associations to compare`]
+}
+
+fn as_printed(code: Int) -> Text {
+  digits = "0123456789abcdef".char_list()
+  if code <= 0x1f or 0x7f <= code <= 0x9f { return "\\x{digits[code / 16]}{digits[code % 16]}" }
+  character(code)
+}
+
+fn character(code: Int) -> Text { "{Char.of(u32(code)) else panic("expected a character")}" }
+
+// Every kind of line is printed, and every token in them ends with the mark.
+fn output_with(mark: Str) -> Text {
+  text = (catalog() + hardware()).map(line => marked(line, mark).join(" ")).join("\n")
+  queries = ["bolt screw banana washer nail", "steel ripe bunch"]
+  queries.map(query => output(text, "--groups {shlex.join(marked(query, mark))}")).join("")
+}
+
+fn marked(line: Str, mark: Str) -> List<Text> { line.words().map(word => "{word}{mark}") }
+
+test "every kind of line escapes the control characters, and no others" with scenarios {
+  set_time_limit(120s)
+  plain = output_with("#")
+  expect ["is a tie", "has less of", "lacks evidence", "no associations", "screw#, bolt#"].all(
+    kind => plain.contains(kind)
+  )
+
+  for code in List.filled_by(0xa1, at => at + 1) + [0xad, 0x11b, 0x2028, 0x202e, 0x1f529] {
+    token = "x{character(code)}y{character(code)}"
+    expect output("", shlex.join([token]))
+      .starts_with("\"x{as_printed(code)}y{as_printed(code)}\" lacks evidence")
+
+    // In a file, these end a token.
+    if " \t\n\u{c}\r".contains(character(code)) { continue }
+    stand_in = "#".repeat(as_printed(code).char_count())
+    expect output_with(character(code)) == output_with(stand_in).replace(stand_in, as_printed(code))
+  }
+
+  // No argument can hold this one.
+  expect grouped(five_each(["a x\u{0} b", "a y b"]), "") == [`x\x00, y`]
 }
