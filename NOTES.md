@@ -18,6 +18,7 @@
 12. When I skip repeats, adding a sequence again changes no total and no answer, except how many were skipped.
 13. Two sequences that differ in any way are never taken for the same one.
 14. The explorer's answers are the same whether my lines end in LF, CR or CR LF, and tokens on different lines are never neighbors.
+15. No token makes the explorer print a control character.
 
 ## Other rules
 - Batches are merged within one run. Counts can't be saved.

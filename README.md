@@ -71,7 +71,7 @@ That's examples/events.stet. To try a file of your own, with a sequence on each 
     tmp/explore --window 2 FILE TOKEN...
     tmp/explore --groups --keep-apart "receipt declined" FILE
 
-A line ends at LF, CR or CR LF.
+A line ends at LF, CR or CR LF. A token's control characters (U+0000 to U+001F and U+007F to U+009F) are printed in hex, as in `\x1b`. Matching and order go by the real token.
 
 It names any tokens that lack evidence or have no associations, and gives the odd one out of the rest if three different tokens remain. For each context that it cites there, it says whether the odd one has more of it or less.
 

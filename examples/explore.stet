@@ -29,11 +29,11 @@ fn main() -> u8 {
   text = with_line_feeds(io.read_text(explore.file.path()))
   var counts = Counts(explore.window, explore.skip_repeats)
   for line in text.lines() { counts.add(line.words().list()) }
-  if counts.skip_repeats { Console.print("Repeats skipped: {counts.repeats_skipped}") }
+  if counts.skip_repeats { print_line("Repeats skipped: {counts.repeats_skipped}") }
   book = Thesaurus(counts)
 
   for token in explore.tokens {
-    print_entry(book, token) catch lack { Console.print("{lack}") }
+    print_entry(book, token) catch lack { print_line("{lack}") }
   }
 
   known = Set.of(explore.tokens.filter(token => book.has_evidence(token)))
@@ -42,7 +42,7 @@ fn main() -> u8 {
     if book.associations(token).is_empty() { empty.push(token) } else { rest.push(token) }
   }
 
-  if not empty.is_empty() { Console.print("{EmptyProfiles { tokens: empty }}") }
+  if not empty.is_empty() { print_line("{EmptyProfiles { tokens: empty }}") }
   if rest.size >= 3 { print_odd_one_out(book, rest) }
   if explore.groups { print_groups(book, explore.group_settings()) }
   0
@@ -62,31 +62,31 @@ fn Explore.group_settings(self) -> GroupSettings {
 
 fn print_entry(book: Thesaurus, token: Str) {
   substitutes = book.substitutes(token, limit: 5, max_contexts: 3)
-  Console.print("Substitutes for {token}")
+  print_line("Substitutes for {token}")
   for each in substitutes {
     print_row(each.token, each.similarity, each.contexts.map(cited => "{cited.context}"))
   }
 
-  Console.print("Companions of {token}")
+  print_line("Companions of {token}")
   for each in book.companions(token, limit: 5, max_contexts: 3) {
     print_row(each.token, each.score, each.contexts.map(cited => "{cited.context}"))
   }
 }
 
 fn print_odd_one_out(book: Thesaurus, tokens: [Str]) {
-  Console.print("The odd one out")
+  print_line("The odd one out")
   match book.odd_one_out(tokens, max_contexts: 3) {
     :odd(odd) => {
       reasons = odd.contexts.map(cited => "has {cited.outlier_has} of {cited.context}")
       print_row(odd.token, odd.similarity, reasons)
     }
-    :tie(tied) => Console.print("  is a tie between {tied.join(", ")}")
+    :tie(tied) => print_line("  is a tie between {tied.join(", ")}")
   }
 }
 
 fn print_groups(book: Thesaurus, settings: GroupSettings) {
   grouping = book.groups(settings, max_contexts: 3)
-  Console.print("Groups")
+  print_line("Groups")
   for group in grouping.groups {
     print_row(
       group.members.join(", "),
@@ -95,12 +95,32 @@ fn print_groups(book: Thesaurus, settings: GroupSettings) {
     )
   }
 
-  Console.print("Tokens with no group: {grouping.ungrouped.size}")
-  Console.print("Tokens that lack evidence: {grouping.lacking_evidence.size}")
+  print_line("Tokens with no group: {grouping.ungrouped.size}")
+  print_line("Tokens that lack evidence: {grouping.lacking_evidence.size}")
 }
 
 fn print_row(token: Str, score: F64, reasons: [Text]) {
-  Console.print("  {token.pad_end(16)} {score.to_fixed(2).pad_start(10)}  {reasons.join(", ")}")
+  // The padding has to go by the width that's printed.
+  name = escaped(token).pad_end(16)
+  print_line("  {name} {score.to_fixed(2).pad_start(10)}  {reasons.join(", ")}")
+}
+
+fn print_line(line: Str) { Console.print(escaped(line)) }
+
+// A backslash stays as it is, so escaping twice changes nothing more.
+fn escaped(text: Str) -> Text {
+  claim is_printable(result)
+
+  var shown = ""
+  for char in text.chars {
+    if char is '\u{0}'..='\u{1f}' | '\u{7f}'..='\u{9f}' {
+      shown.add("\\x{Int(char).hex(2)}")
+    } else {
+      shown.push_char(char)
+    }
+  }
+
+  shown
 }
 
 spec fn is_printable(text: Str) -> Bool {
