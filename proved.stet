@@ -1,5 +1,5 @@
 // Laws about several calls. This file is only here for its proofs, and users can't import it.
-import ./counting { Counts, Distance, skipped_one, took_in, unseen }
+import ./counting { Counts, Distance, pairs_in, skipped_one, took_in, unseen }
 import ./thesaurus { Options, Thesaurus }
 
 pub type Sequence = List<Str>
@@ -34,6 +34,7 @@ pub fn batches_give_the_same_totals(earlier: Counts, batch: [Sequence]) -> Proof
 pub fn context_never_crosses(
   sequences: [Sequence],
   window: Distance,
+  skip_repeats: Bool,
   first: Str,
   second: Str,
   distance: Distance,
@@ -42,23 +43,27 @@ pub fn context_never_crosses(
     result == 0
   }
 
-  var counts = Counts(window)
+  var counts = Counts(window, skip_repeats)
   add_all(edit counts, sequences)
+  proof pairs_need_a_sequence(unseen(sequences, []), first, second, distance)
   counts.times_followed(first, second, distance)
 }
 
 // A token has evidence exactly when the sequences hold it at least as often as the options ask.
+// If repeats are skipped, each different sequence counts once.
 pub fn evidence_follows_the_sequences(
   sequences: [Sequence],
   window: Distance,
+  skip_repeats: Bool,
   options: Options,
   token: Str,
 ) -> Bool {
-  spec supplied = sequences.sum(sequence => sequence.count(each => each == token))
+  spec counted = if skip_repeats { unseen(sequences, []) } else { sequences }
+  spec supplied = counted.sum(sequence => sequence.count(each => each == token))
 
   claim result == (supplied >= options.min_occurrences)
 
-  var counts = Counts(window)
+  var counts = Counts(window, skip_repeats)
   add_all(edit counts, sequences)
   Thesaurus(counts, options).has_evidence(token)
 }
@@ -96,6 +101,16 @@ fn add_all(edit counts: Counts, sequences: [Sequence]) {
 
     counts.add(sequence)
   }
+}
+
+proof fn pairs_need_a_sequence(
+  sequences: [List<Text>],
+  first: Text,
+  second: Text,
+  distance: Distance,
+) {
+  claim sequences.sum(sequence => pairs_in(sequence, first, second, distance)) == 0
+    or any sequence in sequences { sequence.has(first) and sequence.has(second) }
 }
 
 proof fn weeding_first_changes_nothing(batch: [Sequence], known: [List<Text>]) {
