@@ -1,31 +1,12 @@
 // Groups large vocabularies. That's timed against asking for each token's substitutes in turn, so
 // the machine's speed doesn't matter.
 import random
-import thesaurus { Counts, GroupSettings, Grouping, Thesaurus }
+import thesaurus { Counts, GroupSettings, Thesaurus }
+import ./support/timing { insist, timed_groups }
 
 const family_size = 2000
 const classes = 200
 const class_size = 500
-
-fn insist(holds: Bool, rule: Literal) {
-  if not holds { panic(rule) }
-}
-
-// Grouping may take as long as that many rounds of asking for every token's substitutes.
-fn timed_groups(book: Thesaurus, settings: GroupSettings, rounds: Int) -> Grouping {
-  tokens = book.counts.tokens().filter(token => book.has_evidence(token))
-  start = Clock.monotonic()
-  grouping = book.groups(settings)
-  grouped = Clock.monotonic()
-  for _ in 0..rounds {
-    for token in tokens {
-      insist(book.substitutes(token).size <= 10, "substitutes should keep to their limit")
-      if Clock.monotonic() - grouped >= grouped - start { return grouping }
-    }
-  }
-
-  panic("grouping was too slow")
-}
 
 fn part_numbers() -> List<Text> {
   List.filled_by(family_size, number => "part{number}").sorted()

@@ -1,0 +1,62 @@
+// Groups catalogs of five million tokens, 100,000 of them different, in no more time than their
+// substitutes take. It runs for minutes, so run it by hand:
+//
+//     stet build slow/groups.stet -o tmp/slow_groups && tmp/slow_groups
+import thesaurus { Counts, Group, GroupSettings, Grouping, Thesaurus }
+import ../test/support/timing { insist, timed_groups }
+
+fn add_to_every_shop(edit counts: Counts, part: Str) {
+  for shop in 0..100 { counts.add(["shop{shop / 2}", part, "shelf{shop / 2}"]) }
+}
+
+fn full_size_groups(take counts: Counts) -> Grouping {
+  insist(
+    counts.total_occurrences() == 5_000_000 and counts.tokens().size == 100_000,
+    "the catalog should be of full size",
+  )
+
+  grouping = timed_groups(Thesaurus(counts), GroupSettings {}, rounds: 1)
+  for kind in ["shop", "shelf"] {
+    insist(
+      grouping.group_of("{kind}0")?.members == List.filled_by(50, at => "{kind}{at}").sorted(),
+      "the shops should be one group, and the shelves another",
+    )
+  }
+
+  grouping
+}
+
+fn has_scores(group: Group, similarity: Str, shared_count: Int) -> Bool {
+  group.similarity.to_fixed(4) == similarity and group.shared_count == shared_count
+}
+
+fn try_parts_with_two_names() {
+  var counts = Counts(1)
+  for part in 0..8000 {
+    add_to_every_shop(edit counts, "a{part}")
+    add_to_every_shop(edit counts, "b{part}")
+    for _ in 0..2 {
+      counts.add(["code{part}", "a{part}"])
+      counts.add(["code{part}", "b{part}", "old{part}"])
+    }
+  }
+
+  for at in 0..120_000 { counts.add(["word{at % 67_900}"]) }
+
+  grouping = full_size_groups(counts)
+  insist(grouping.groups.size == 8002, "there should be a group for each part")
+  for part in 0..8000 {
+    group = grouping.group_of("a{part}") else panic("each part should have a group")
+    insist(
+      group.members == ["a{part}", "b{part}"] and has_scores(group, "0.8130", 101),
+      "a part's two names should be a group",
+    )
+  }
+
+  insist(
+    grouping.ungrouped.is_empty() and grouping.lacking_evidence.size == 83_900,
+    "only the rare tokens should be left over",
+  )
+}
+
+fn main() { try_parts_with_two_names() }
