@@ -59,4 +59,31 @@ fn try_parts_with_two_names() {
   )
 }
 
-fn main() { try_parts_with_two_names() }
+fn try_a_very_large_family() {
+  var counts = Counts(1)
+  for part in 0..15_000 {
+    add_to_every_shop(edit counts, "part{part}")
+    for _ in 0..2 + part % 20 { counts.add(["code{part}", "part{part}"]) }
+  }
+
+  for at in 0..155_000 { counts.add(["word{at % 69_900}"]) }
+
+  grouping = full_size_groups(counts)
+  family = grouping.group_of("part0") else panic("the parts should have a group")
+  insist(
+    grouping.groups.size == 3
+      and family.members.sorted() == List.filled_by(15_000, part => "part{part}").sorted()
+      and has_scores(family, "0.5229", 100),
+    "the parts should be one group",
+  )
+
+  insist(
+    grouping.ungrouped.size == 12_750 and grouping.lacking_evidence.size == 72_150,
+    "the codes and the rare tokens should be left over",
+  )
+}
+
+fn main() {
+  try_parts_with_two_names()
+  try_a_very_large_family()
+}
