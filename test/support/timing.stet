@@ -1,5 +1,9 @@
-// Helpers for the scripts that time grouping.
+// Times grouping against asking for each token's substitutes in turn, so that the machine's speed
+// doesn't matter.
 import thesaurus { GroupSettings, Grouping, Thesaurus }
+
+// Other work on the machine can slow down any one try.
+const tries = 5
 
 pub fn insist(holds: Bool, rule: Literal) {
   if not holds { panic(rule) }
@@ -7,6 +11,19 @@ pub fn insist(holds: Bool, rule: Literal) {
 
 // Grouping may take as long as that many rounds of asking for every token's substitutes.
 pub fn timed_groups(book: Thesaurus, settings: GroupSettings, rounds: Int) -> Grouping {
+  groups_in_time(book, settings, rounds) else panic("grouping was too slow")
+}
+
+// Whether grouping can be done within one round.
+pub fn is_quick(book: Thesaurus, settings: GroupSettings) -> Bool {
+  for _ in 0..tries {
+    if groups_in_time(book, settings, rounds: 1) is not none { return true }
+  }
+
+  false
+}
+
+fn groups_in_time(book: Thesaurus, settings: GroupSettings, rounds: Int) -> Grouping? {
   tokens = book.counts.tokens().filter(token => book.has_evidence(token))
   start = Clock.monotonic()
   grouping = book.groups(settings)
@@ -18,5 +35,5 @@ pub fn timed_groups(book: Thesaurus, settings: GroupSettings, rounds: Int) -> Gr
     }
   }
 
-  panic("grouping was too slow")
+  none
 }
