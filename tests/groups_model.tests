@@ -55,6 +55,40 @@ fn crowded_corpus(edit rng: random.Rng) -> Corpus {
   Corpus { sequences, window: 1, min_occurrences: 2, min_times_in_context: 1 + rng.below(2) }
 }
 
+test "groups match the model when most tokens have more pairs than a batch holds" {
+  set_time_limit(120s)
+  var rng = random.new(each(0..6))
+  corpus = aliased_corpus(edit rng)
+  book = corpus.thesaurus()
+  names = model.evidenced_tokens(corpus).filter(token => token.starts_with("name"))
+  list_size = [2, 3, 60][rng.below(3)]
+  settings = GroupSettings {
+    min_similarity: Similarity(book.compare(names[0], names[rng.below(names.size)]).similarity),
+    keep_apart: List.filled_by(
+      rng.below(40_000 / list_size.pow(2)),
+      _ => List.filled_by(list_size, _ => names[rng.below(names.size)]),
+    ),
+  }
+
+  _ = check_groups(corpus, settings)
+  _ = check_groups(corpus, GroupSettings { ..settings, keep_apart: [] })
+}
+
+// Every part keeps the same shop, and has up to three names. Some of those are more unusual.
+fn aliased_corpus(edit rng: random.Rng) -> Corpus {
+  var sequences = List<List<Text>>()
+  for part in 0..75 {
+    for alias in 0..1 + rng.below(3) {
+      name = "name{alias}.{part}"
+      for _ in 0..5 { sequences.push(["shop", name, "shelf"]) }
+      sequences.push(["code{part}", name])
+      if rng.below(3) == 0 { sequences.push([name, "old{part}"]) }
+    }
+  }
+
+  Corpus { sequences, window: 1, min_occurrences: 5, min_times_in_context: 1 }
+}
+
 // Returns the groups' sizes.
 fn check_groups(corpus: Corpus, settings: GroupSettings) -> List<Int> {
   book = corpus.thesaurus()
