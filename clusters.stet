@@ -73,11 +73,19 @@ internal fn Clusters.rules_out(self, first: TokenId, second: TokenId, rules: Rul
     or not have_in_common(@all[a].shared, @all[b].shared, rules.min_shared_contexts)
 }
 
-// They're the same cluster, or are to be kept apart, or have already been refused.
+// They're the same cluster, or are plainly to be kept apart, or have already been refused.
 fn Clusters.are_settled(self, a: TokenId, b: TokenId) -> Bool {
   a == b
-    or @all[a].apart_lists.has_any(@all[b].apart_lists)
+    or (not @are_in_many_lists(a, b) and @are_kept_apart(a, b))
     or (@are_costly(a, b) and @refused.has((min(a, b), max(a, b))))
+}
+
+fn Clusters.are_kept_apart(self, a: TokenId, b: TokenId) -> Bool {
+  @all[a].apart_lists.has_any(@all[b].apart_lists)
+}
+
+fn Clusters.are_in_many_lists(self, a: TokenId, b: TokenId) -> Bool {
+  min(@all[a].apart_lists.size, @all[b].apart_lists.size) >= costly_comparisons
 }
 
 fn have_in_common(a: Set<ContextKey>, b: Set<ContextKey>, needed: Int) -> Bool {
@@ -132,7 +140,9 @@ internal fn Clusters.join_if_sound(edit self, first: TokenId, second: TokenId, r
     rules.min_similarity,
     edit @scratch,
   )
-  if across is some(similarity) {
+
+  // The lists come last, since clusters can be in far more of them than they have members.
+  if across is some(similarity) and not @are_kept_apart(larger, smaller) {
     spec before = @all
     @join(larger, smaller, shared, similarity)
     proof union_is_sound(@all[larger], before[larger], before[smaller], rules)

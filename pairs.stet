@@ -5,7 +5,7 @@
 // best pair for each other cluster, and none for those that are already ruled out.
 import ./clusters { Clusters, Rules }
 import ./counting { TokenId }
-import ./profiles { cosine }
+import ./search { Search }
 
 // A token's batches grow, so that it needs few searches. To bound the memory, they stop at the most
 // that's set here, or at the size of its profile if that's larger.
@@ -32,10 +32,10 @@ data Batch { links: List<Link>, room: Int, was_full: Bool }
 internal fn join_in_order(ids: [TokenId], rules: Rules) -> Clusters {
   claim result.homes.size == rules.vectors.profiles.size and result.are_sound(rules)
 
-  var joined = Clusters(rules), search = Search(ids, rules)
+  var joined = Clusters(rules), finder = Finder(ids, rules)
   var batches = List<Batch>(), queue = Heap<Link>()
   for rank in 0..ids.size {
-    batches.push(search.batch(Rank(rank), none, first_batch_size, joined))
+    batches.push(finder.batch(Rank(rank), none, first_batch_size, joined))
     if batches[rank].links.pop() is some(link) { queue.push(link, goes_before) }
   }
 
@@ -45,7 +45,7 @@ internal fn join_in_order(ids: [TokenId], rules: Rules) -> Clusters {
     edit batch = batches[link.lesser]
     if batch.links.is_empty() and batch.was_full {
       most = max(max_batch_size, rules.vectors.terms[id].size)
-      batch = search.batch(link.lesser, link, min(batch.room * batch_growth, most), joined)
+      batch = finder.batch(link.lesser, link, min(batch.room * batch_growth, most), joined)
     }
 
     // The last link is queued even if it's ruled out, since its turn is when to search again.
@@ -60,49 +60,23 @@ internal fn join_in_order(ids: [TokenId], rules: Rules) -> Clusters {
   joined
 }
 
-// The tokens that have a context, in the order of their ranks.
-data Holders { ranks: List<Rank> = [], strengths: List<F64> = [] }
-
-type Search {
+type Finder {
   ids: [TokenId],
   rules: read Rules,
-  // This is by the contexts' numbers.
-  holders: List<Holders>,
-  // The rest are by rank. For each of a token's terms, this is where the greater holders start.
-  starts: List<List<Size>>,
-  squared_lengths: List<F64>,
-  // These are scratch space. The last is by cluster, and it and the counts are left blank.
-  products: List<F64>,
-  shared_counts: List<Int>,
+  // It has the tokens from the greatest down.
+  tokens: Search,
+  // This is scratch space by cluster, and is left blank.
   best_links: List<Link?>,
 }
 
-fn Search.new(ids: [TokenId], rules: Rules) -> Search {
-  var holders = List.filled(rules.vectors.contexts.size, Holders {})
-  var starts = List.filled(ids.size, List<Size>())
-  for rank, id in ids {
-    for term in rules.vectors.terms[id] {
-      edit each = holders[term.context]
-      each.ranks.push(Rank(rank))
-      each.strengths.push(term.strength)
-      starts[rank].push(each.ranks.size)
-    }
-  }
-
-  Search {
-    ids,
-    rules,
-    holders,
-    starts,
-    squared_lengths: ids.map(id => rules.vectors.profiles[id].squared_length),
-    products: List.filled(ids.size, 0.0),
-    shared_counts: List.filled(ids.size, 0),
-    best_links: List.filled(ids.size, none),
-  }
+fn Finder.new(ids: [TokenId], rules: Rules) -> Finder {
+  var tokens = Search(rules)
+  for id in reverse ids { tokens.add(id) }
+  Finder { ids, rules, tokens, best_links: List.filled(ids.size, none) }
 }
 
 // The token's best links that come after `last`, and might still lead to a join.
-fn Search.batch(edit self, lesser: Rank, last: Link?, room: Int, joined: Clusters) -> Batch {
+fn Finder.batch(edit self, lesser: Rank, last: Link?, room: Int, joined: Clusters) -> Batch {
   var kept = Heap<Link>()
   for link in @best_link_to_each_cluster(lesser, joined) {
     if last is some(tried) and not goes_after(link, tried) { continue }
@@ -120,18 +94,16 @@ fn Search.batch(edit self, lesser: Rank, last: Link?, room: Int, joined: Cluster
   Batch { was_full: links.size == room, links, room }
 }
 
-fn Search.best_link_to_each_cluster(edit self, lesser: Rank, joined: Clusters) -> List<Link> {
-  candidates = @candidates(lesser, joined)
-  if candidates.is_empty() { return [] }
-  @add_up_products(lesser, candidates)
+fn Finder.best_link_to_each_cluster(edit self, lesser: Rank, joined: Clusters) -> List<Link> {
+  own = joined.homes[@ids[lesser]]
+  @tokens.compare(@ids[lesser], joined.all[own].shared, @ids.size - 1 - lesser)
 
   var homes = List<TokenId>()
-  for greater in candidates {
-    similarity = cosine(@products[greater], @squared_lengths[lesser], @squared_lengths[greater])
-    if similarity < @rules.min_similarity { continue }
-
-    link = Link { similarity, lesser, greater }
-    home = joined.homes[@ids[greater]]
+  for place in @tokens.found {
+    similarity = @tokens.similarity(place) else continue
+    link = Link { similarity, lesser, greater: Rank(@ids.size - 1 - place) }
+    home = joined.homes[@tokens.ids[place]]
+    if home == own { continue }
     match @best_links[home] {
       some(best) => if goes_before(best, link) { continue }
       none => homes.push(home)
@@ -141,37 +113,4 @@ fn Search.best_link_to_each_cluster(edit self, lesser: Rank, joined: Clusters) -
   }
 
   homes.filter_map(home => @best_links[home].take())
-}
-
-// The greater tokens outside this one's cluster that have enough of the contexts that it shares.
-fn Search.candidates(edit self, lesser: Rank, joined: Clusters) -> List<Rank> {
-  id = @ids[lesser]
-  home = joined.homes[id]
-  var found = List<Rank>()
-  for at, term in @rules.vectors.terms[id] {
-    if not joined.all[home].shared.has(@rules.vectors.contexts.key_at(term.context)) { continue }
-    for rank in @holders[term.context].ranks[@starts[lesser][at]..] {
-      if @shared_counts[rank] == 0 { found.push(rank) }
-      @shared_counts[rank] += 1
-    }
-  }
-
-  found.retain(rank => {
-    count = replace(edit @shared_counts[rank], 0)
-    count >= @rules.min_shared_contexts and joined.homes[@ids[rank]] != home
-  })
-
-  found
-}
-
-// The sums are in the order of the token's profile, so they round exactly as they do in
-// Profile.similarity. Those of tokens that aren't candidates mean nothing.
-fn Search.add_up_products(edit self, lesser: Rank, candidates: [Rank]) {
-  for rank in candidates { @products[rank] = 0.0 }
-  for at, term in @rules.vectors.terms[@ids[lesser]] {
-    holders = @holders[term.context]
-    for place in @starts[lesser][at]..holders.ranks.size {
-      @products[holders.ranks[place]] += term.strength * holders.strengths[place]
-    }
-  }
 }
