@@ -52,8 +52,8 @@ internal fn Search.add(edit self, id: TokenId) {
   }
 }
 
-// Compares the token with those whose places are before `end`. Of its contexts, only those in
-// `shared` count toward sharing enough. The sums are in the order of its profile, so they round
+// Compares the token with those whose places are before `end`. `shared` has those of its contexts
+// that count toward sharing enough. The sums are in the order of its profile, so they round
 // exactly as they do in Profile.similarity.
 internal fn Search.compare(edit self, id: TokenId, shared: Set<ContextKey>, end: Int) {
   for place in @found { @overlaps[place] = Overlap {} }

@@ -1,4 +1,6 @@
-import thesaurus { Group, GroupSettings, Grouping, LacksEvidence, Similarity, Thesaurus, Threshold }
+import thesaurus {
+  Counts, Group, GroupSettings, Grouping, LacksEvidence, Similarity, Thesaurus, Threshold,
+}
 import ./samples { catalog, counted, everything, five_each, split }
 
 fn book_of(lines: [Str]) -> Thesaurus { Thesaurus(counted(split(lines), 1)) }
@@ -182,6 +184,32 @@ test "a token still finds its group after any number of better pairs were refuse
   }
 
   expect book.groups(settings).group_of("axle")?.members.sorted() == ["axle", "zed"]
+}
+
+test "a token still finds its partner after any number of better ones were taken" {
+  lefts = List.filled_by(160, grade => "left{grade}")
+  rights = List.filled_by(lefts.size, grade => "right{grade}")
+
+  // A higher grade makes a token less like all the others, so they all want the same partners.
+  var counts = Counts(1)
+  for side in [lefts, rights] {
+    for grade, token in side {
+      for _ in 0..5 { counts.add(["in", token, "out"]) }
+      for at in 0..2 * grade { counts.add([token, "only_{token}.{at / 2}"]) }
+    }
+  }
+
+  counts.add(List.filled(100_000, "filler"))
+  settings = GroupSettings {
+    min_similarity: 0.0,
+    min_shared_contexts: 1,
+    keep_apart: [lefts, rights],
+  }
+
+  grouping = Thesaurus(counts).groups(settings)
+  for grade, left in lefts {
+    expect grouping.group_of(left)?.members == [left, rights[grade]]
+  }
 }
 
 test "one unlike pair keeps two large groups apart, but doesn't keep a third token out" {
