@@ -76,7 +76,7 @@ internal fn Clusters.rules_out(self, first: TokenId, second: TokenId, rules: Rul
 // They're the same cluster, or are plainly to be kept apart, or have already been refused.
 fn Clusters.are_settled(self, a: TokenId, b: TokenId) -> Bool {
   a == b
-    or (not @are_in_many_lists(a, b) and @are_kept_apart(a, b))
+    or plainly_overlap(@all[a].apart_lists, @all[b].apart_lists)
     or (@are_costly(a, b) and @refused.has((min(a, b), max(a, b))))
 }
 
@@ -84,8 +84,14 @@ fn Clusters.are_kept_apart(self, a: TokenId, b: TokenId) -> Bool {
   @all[a].apart_lists.has_any(@all[b].apart_lists)
 }
 
-fn Clusters.are_in_many_lists(self, a: TokenId, b: TokenId) -> Bool {
-  min(@all[a].apart_lists.size, @all[b].apart_lists.size) >= costly_comparisons
+// It only tries the first few of the smaller set, so it can miss a list that both have.
+fn plainly_overlap(a: Set<Int>, b: Set<Int>) -> Bool {
+  if a.size > b.size { return plainly_overlap(b, a) }
+  for at in 0..min(a.size, costly_comparisons) {
+    if b.has(a.key_at(at)) { return true }
+  }
+
+  false
 }
 
 fn have_in_common(a: Set<ContextKey>, b: Set<ContextKey>, needed: Int) -> Bool {
