@@ -2,6 +2,8 @@
 import ./counting { ContextKey, TokenId }
 import ./profiles { Profile }
 
+const terms_per_cache_line = 4
+
 internal data Term { context: Size, strength: F64 }
 
 internal type Vectors {
@@ -99,12 +101,19 @@ fn Vectors.least_with_strengths(
   for next, other in others {
     invariant @all_reach(id, others[..next], floor)
 
+    if others.get(next + 2) is some(later) { prefetch(@terms[later]) }
     similarity = @profiles[id].normalize(@profiles[other], @product(id, strengths, other))
     if not (similarity >= floor) { return none }
     least = min(least, similarity)
   }
 
   least
+}
+
+// A very large group's terms don't fit in the cache, and waiting for them would take most of the
+// time.
+fn prefetch(terms: [Term]) {
+  for at in 0..terms.size by terms_per_cache_line { terms.prefetch(at) }
 }
 
 // Adding a 0 doesn't round, so this is exactly the sum in Profile.similarity.
