@@ -86,9 +86,10 @@ fn Clusters.are_kept_apart(self, a: TokenId, b: TokenId) -> Bool {
 
 // It only tries the first few of the smaller set, so it can miss a list that both have.
 fn plainly_overlap(a: Set<Int>, b: Set<Int>) -> Bool {
-  if a.size > b.size { return plainly_overlap(b, a) }
-  for at in 0..min(a.size, costly_comparisons) {
-    if b.has(a.key_at(at)) { return true }
+  smaller = if a.size <= b.size { a } else { b }
+  larger = if a.size <= b.size { b } else { a }
+  for at in 0..min(smaller.size, costly_comparisons) {
+    if larger.has(smaller.key_at(at)) { return true }
   }
 
   false
