@@ -74,7 +74,7 @@ internal fn Clusters.rules_out(self, first: TokenId, second: TokenId, rules: Rul
 }
 
 // They're the same cluster, or are plainly to be kept apart, or have already been refused.
-fn Clusters.are_settled(self, a: TokenId, b: TokenId) -> Bool {
+internal fn Clusters.are_settled(self, a: TokenId, b: TokenId) -> Bool {
   a == b
     or plainly_overlap(@all[a].apart_lists, @all[b].apart_lists)
     or (@are_costly(a, b) and @refused.has((min(a, b), max(a, b))))

@@ -7,11 +7,11 @@ import ./clusters { Clusters, Rules }
 import ./counting { TokenId }
 import ./links { Batch, Link, Rank, Shortlist, goes_before }
 import ./search { Search }
-import ./teams { Team, Teams }
+import ./teams { Teams }
 
 const first_batch_size = 16
 
-// A link, and the token whose batch it's from. A team's batches go by the token that formed it.
+// A link, and the token whose batch it's from. A team's batches belong to its leader.
 data Turn { link: Link, owner: Rank }
 
 fn is_sooner(a: Turn, b: Turn) -> Bool { goes_before(a.link, b.link) }
@@ -43,9 +43,8 @@ type Schedule {
   // It has the best remaining link of each batch.
   queue: Heap<Turn> = Heap(),
   teams: Teams,
-  // These two are by their owners' ranks.
+  // This is by their owners' ranks.
   batches: List<Batch>,
-  formed: List<Team?>,
 }
 
 fn Schedule.new(ids: [TokenId], rules: Rules, alone: Clusters) -> Schedule {
@@ -56,7 +55,6 @@ fn Schedule.new(ids: [TokenId], rules: Rules, alone: Clusters) -> Schedule {
     rules,
     batches: first_batches(ids, rules, alone),
     teams: Teams(ids, rules),
-    formed: List.filled(ids.size, none),
   }
 
   for rank in 0..ids.size { schedule.queue_next(Rank(rank), alone) }
@@ -86,15 +84,11 @@ fn first_batches(ids: [TokenId], rules: Rules, alone: Clusters) -> List<Batch> {
 // Queues the owner's next link, now that this one has been tried.
 fn Schedule.follow(edit self, turn: Turn, joined: Clusters) {
   id = @ids[turn.owner]
-
-  // Another token's team has taken over this one's pairs.
-  if @teams.is_member[id] and @formed[turn.owner] is none { return }
+  if @teams.is_follower(id) { return }
 
   edit batch = @batches[turn.owner]
   if batch.links.is_empty() and batch.has_more {
-    team = @formed[turn.owner] else @teams.form(id, joined)
-    @formed[turn.owner] = team
-    batch = @teams.next_batch(team, turn.link, batch.room, joined)
+    batch = @teams.next_batch(id, turn.link, batch.room, joined)
   }
 
   @queue_next(turn.owner, joined)

@@ -15,8 +15,12 @@ import ./search { Place, Search }
 const batch_growth = 4
 const max_batch_size = 256
 
-// Its members have the places from `start` up to `end`.
-internal type Team { start: Int, end: Int }
+// When a team's batch runs out, its whole cluster forms a new team, since newer members may rule
+// out more clusters. To limit what a search costs, a team only grows by up to this factor at once.
+const max_team_growth = 16
+
+// It has the pairs between its members and the tokens whose places are before `end`.
+data Team { members: List<TokenId>, end: Int }
 
 // A member of an earlier team, and where its cluster is.
 data Candidate { place: Place, home: TokenId }
@@ -28,11 +32,13 @@ internal type Teams {
   // The tokens in the order of their bytes.
   ids: [TokenId],
   rules: read Rules,
-  // It has every team's members, from the earliest team on.
+  // It has every team's members, in the order that they first joined one.
   members: Search,
   // These two are by the tokens' ids.
   ranks: List<Rank>,
-  internal readonly is_member: List<Bool>,
+  leaders: List<TokenId?>,
+  // A team's leader is the token that formed it.
+  by_leader: Map<TokenId, Team> = Map(),
   // This is scratch space by cluster, and is left unseen.
   prospects: List<Prospect>,
 }
@@ -46,54 +52,70 @@ internal fn Teams.new(ids: [TokenId], rules: Rules) -> Teams {
     rules,
     members: Search(rules),
     ranks,
-    is_member: List.filled(ids.size, false),
+    leaders: List.filled(ids.size, none),
     prospects: List.filled(ids.size, :unseen),
   }
 }
 
-internal fn Teams.form(edit self, id: TokenId, joined: Clusters) -> Team {
-  require not @is_member[id]
-
-  start = @members.ids.size
-  for member in joined.all[joined.homes[id]].members {
-    if @is_member[member] { continue }
-    @is_member[member] = true
-    @members.add(member)
-  }
-
-  Team { start, end: @members.ids.size }
+// Whether another token's team has taken over this one's pairs.
+internal fn Teams.is_follower(self, id: TokenId) -> Bool {
+  @leaders[id] is some(leader) and leader != id
 }
 
-// The team's best links that come after `tried`, and might still lead to a join.
+// The leader's batch has run out at `tried`. These are its team's best links that come after that,
+// and might still lead to a join.
 internal fn Teams.next_batch(
   edit self,
-  team: Team,
+  leader: TokenId,
   tried: Link,
   last_room: Int,
   joined: Clusters,
 ) -> Batch {
-  members = @members.ids[team.start..team.end]
-  most = members.sum(id => max(max_batch_size, @rules.vectors.terms[id].size))
-  var best = Shortlist(min(last_room * batch_growth * members.size, most))
+  team = @team_for(leader, joined.all[joined.homes[leader]].members)
+  most = team.members.sum(id => max(max_batch_size, @rules.vectors.terms[id].size))
+  var best = Shortlist(min(last_room * batch_growth * team.members.size, most))
   for link in @best_link_to_each_cluster(team, joined) {
     if not (goes_before(tried, link) and best.wants(link)) { continue }
     if not joined.rules_out(@ids[link.lesser], @ids[link.greater], @rules) { best.add(link) }
   }
 
+  @by_leader[leader] = team
   best.into_batch()
+}
+
+fn Teams.team_for(edit self, leader: TokenId, cluster: [TokenId]) -> Team {
+  match @by_leader.swap_remove(leader) {
+    none => @form(leader, cluster.filter(id => @leaders[id] is none))
+    some(team) if cluster.size > team.members.size * max_team_growth => team
+    some(_) => @form(leader, copy cluster)
+  }
+}
+
+fn Teams.form(edit self, leader: TokenId, take members: List<TokenId>) -> Team {
+  end = @members.ids.size
+  for id in members {
+    match replace(edit @leaders[id], leader) {
+      none => @members.add(id)
+      some(former) => _ = @by_leader.swap_remove(former)
+    }
+  }
+
+  Team { members, end }
 }
 
 // It leaves out a cluster if any candidate in that can't be paired with one of the team.
 fn Teams.best_link_to_each_cluster(edit self, team: Team, joined: Clusters) -> List<Link> {
-  own = joined.homes[@members.ids[team.start]]
-  last_outsider =
-    @members.ids[..team.start].find_last_where(id => joined.homes[id] != own) else return []
+  own = joined.homes[team.members[0]]
+
+  // The latest teams have often joined this cluster, and needn't be compared.
+  last_open = @members.ids[..team.end].find_last_where(
+    id => not joined.are_settled(own, joined.homes[id])
+  ) else return []
 
   var candidates = List<Candidate>(), homes = List<TokenId>()
-  for next in team.start..team.end {
-    id = @members.ids[next]
-    @members.compare(id, joined.all[own].shared, last_outsider + 1)
-    if next == team.start { candidates = @found_outside(own, joined) }
+  for at, id in team.members {
+    @members.compare(id, joined.all[own].shared, last_open + 1)
+    if at == 0 { candidates = @found_outside(own, joined) }
     for candidate in candidates {
       if @prospects[candidate.home] is :unseen { homes.push(candidate.home) }
       @prospects[candidate.home].take_in(@link(id, candidate.place))

@@ -1,8 +1,8 @@
-// Groups catalogs of five million tokens, 100,000 of them different, in no more time than their
-// substitutes take. It runs for minutes, so run it by hand:
+// Times the grouping of catalogs of five million tokens against asking for all their substitutes.
+// It runs for minutes, so run it by hand:
 //
 //     stet build slow/groups.stet -o tmp/slow_groups && tmp/slow_groups
-import thesaurus { Counts, Group, GroupSettings, Grouping, Thesaurus }
+import thesaurus { Counts, Group, GroupSettings, Grouping, Similarity, Thesaurus }
 import ../test/support/timing { insist, timed_groups }
 
 fn add_to_every_shop(edit counts: Counts, part: Str) {
@@ -83,7 +83,37 @@ fn try_a_very_large_family() {
   )
 }
 
+// Each name runs through its first pairs before it meets its other name. That costs more searches,
+// so grouping takes nearly a round. The rest allows for noise.
+fn try_names_that_are_kept_from_a_group() {
+  var counts = Counts(1), keep_apart = List<List<Text>>()
+  for generic in 0..20 { add_to_every_shop(edit counts, "generic{generic}") }
+  for part in 0..8000 {
+    for name in ["a{part}", "b{part}"] {
+      add_to_every_shop(edit counts, name)
+      keep_apart.push(["generic0", name])
+    }
+
+    for _ in 0..2 {
+      counts.add(["code{part}", "a{part}"])
+      counts.add(["code{part}", "b{part}", "old{part}"])
+      counts.add(["b{part}", "older{part}"])
+    }
+  }
+
+  book = Thesaurus(counts)
+  min_similarity = Similarity(book.compare("b0", "b1").similarity + 1e-6)
+  grouping = timed_groups(book, GroupSettings { min_similarity, keep_apart }, rounds: 3)
+  for part in 0..8000 {
+    insist(
+      grouping.group_of("b{part}")?.members == ["b{part}", "a{part}"],
+      "a part's two names should be a group",
+    )
+  }
+}
+
 fn main() {
   try_parts_with_two_names()
   try_a_very_large_family()
+  try_names_that_are_kept_from_a_group()
 }
