@@ -1,7 +1,7 @@
 # Notes
 
 ## Open questions
-- What should a merge do if only one side skips repeats? For now it's refused, and changes nothing, since rule 2 couldn't be kept: counts that don't skip repeats don't remember their sequences. It fails with `DifferentWindows`, even if the windows are equal, and the message gives the real reason. A failure of its own would be clearer, but a new type or field would stop some existing programs from compiling.
+None.
 
 ## Rules that must always hold
 1. My tokens are only neighbors if they were in the same sequence, within my window, and each is counted on its own side at its own distance.
@@ -19,6 +19,8 @@
 13. Two sequences that differ in any way are never taken for the same one.
 14. The explorer's answers are the same whether my lines end in LF, CR or CR LF, and tokens on different lines are never neighbors.
 15. No token makes the explorer print a control character.
+16. A merge in which only one side skips repeats is refused, and changes nothing. It fails with `DifferentWindows`, even if the windows are equal, and then the message gives the real reason.
+17. My groups are exactly those that going through every pair in order would give, whatever is done for speed.
 
 ## Other rules
 - Batches are merged within one run. Counts can't be saved.

@@ -77,7 +77,7 @@ It names any tokens that lack evidence or have no associations, and gives the od
 
 With `--groups`, it then prints a line for each group, and how many tokens have no group or lack evidence. The settings are `--min-similarity`, `--min-shared-contexts`, `--allow-companions` and `--keep-apart`, which you can repeat.
 
-With `--skip-repeats`, it counts each different sequence once, whatever its spacing, and first prints `Repeats skipped: N`. A blank line is an empty sequence.
+With `--skip-repeats`, it counts each different sequence once, however many spaces or tabs are between its tokens, and first prints `Repeats skipped: N`. A blank line is an empty sequence.
 
 ## Calls
 
@@ -133,7 +133,7 @@ A group is **sound** if it has two or more members, which all have evidence and 
 
 A `Group` has its `members`, with the most frequent first, and that one is its `headword()`. Its `similarity` is that of its least similar pair. `shared_count` says how many contexts all the members share, and `contexts` has the best of those, ranked by their weakest member's strength. Each has every member's `evidence`, in the members' order.
 
-**Read the groups before you use them as synonyms.** A group can hold opposites, since "receipt" and "declined" keep the same company, so put such tokens in `keep_apart`. A group can also arise by chance on thin evidence, as when two rare tokens each had the same two neighbors twice. Look at the `times` that it cites, and raise `min_shared_contexts` or the `Options` if they're low.
+**Read the groups before you use them as synonyms.** A group can hold opposites, since "receipt" and "declined" keep the same company, so put such tokens in `keep_apart`. A group can also arise by chance on thin evidence, as when two rare tokens each had the same two neighbors twice. Look at the `times` that it cites, and raise `min_times_in_context` if they're low. See [Limits](#limits).
 
 On five million tokens, 100,000 of them different, grouping text that's like prose took 4 s and another 190 MB, where asking for every token's substitutes took 35 s. With the loosest settings it took 13 s. The two are closest, and take about the same time, on a vocabulary that's nothing but families. A family of 2,000 took from under a second to 3 s, by the size of its profiles. Each token holds only a batch of its best pairs at a time.
 
@@ -144,9 +144,19 @@ On five million tokens, 100,000 of them different, grouping text that's like pro
 - The **odd one out** has the lowest mean similarity to the rest. It cites the contexts that the others share and it has less strongly. If it's odd mainly for the contexts that it has more strongly, it cites those too.
 - A companion's **score** is the Poisson deviance of its contexts, which grows with both frequency and strength.
 
-Scores rank answers, and aren't tests of significance. Ten million purely random tokens gave companion scores of up to 30, and some rare tokens a similarity above 0.5. So look at the `times` of what's cited before you trust a thin answer.
+Scores rank answers, and aren't tests of significance. Ten million purely random tokens gave some rare tokens a similarity above 0.5. So look at the `times` of what's cited before you trust a thin answer.
 
 Those ten million tokens, 100,000 of them different, took 4 s and 700 MB to count and profile with a window of 2. A token's substitutes and companions then took about 6 ms. Everything is in memory, which grows with the number of different pairs in the window.
+
+## Limits
+
+- **Chance makes groups.** Five million random tokens gave 3,643. A `min_times_in_context` of 3 left 1,401, but a `min_shared_contexts` of 3 gave more: 5,032.
+- **The default misses synonyms in prose.** There, a `min_similarity` of 0.5 misses most true synonyms, even those that are a word's best substitute.
+- **Only places that hold a neighbor count.** So a token that nearly always ends its sequence can match one that never does.
+- **Many sequences of one token, such as heartbeats, make the other tokens look alike.** Leave them out.
+- **The companion scores that luck gives grow with the window.** Random tokens scored up to 30 with a window of 2, and far more with wide ones, so 30 is no cutoff.
+- **Rounding can order similarities that ought to tie.**
+- **The explorer doesn't split at commas, or at no-break and other non-ASCII spaces,** in a line or in a list to keep apart. A list with fewer than two known tokens, such as `bolt,screw`, keeps nothing apart.
 
 ## What's proved
 

@@ -1,5 +1,7 @@
 # Reviews
 
+The bugs in the two reviews below have been fixed, and the owner has settled their questions. README.md has the limits that remain.
+
 ## 2027-01-08, at 20cb4c0
 
 I found no wrong answer, lost data or panic. Both bugs are in how long `groups` takes, and need large input.
@@ -45,7 +47,7 @@ for i in range(155000): print(f"word{i % 69900}")
 The same ticket says that at this size grouping should take no longer than that, and README.md says that at their closest the two take about the same time. In two runs, `groups` took 93 and 102 s, and the substitutes of every token with evidence took 54 and 49 s.
 
 ### For the owner to decide
-- **Should the defaults let chance make so many groups?** README.md warns that one can arise by chance, but not how often. I drew five million tokens at random from 100,000, the nth with a weight of 1/n, in sequences of ten. With a window of 2 there were 3,643 groups, holding 31,460 tokens, and the largest had 667. Raising `min_shared_contexts` to 3, as README.md suggests, left 1,401. Raising `min_times_in_context` to 3 instead, which it also suggests, gave more: 5,032.
+- **Should the defaults let chance make so many groups?** README.md warns that one can arise by chance, but not how often. I drew five million tokens at random from 100,000, the nth with a weight of 1/n, in sequences of ten. With a window of 2 there were 3,643 groups, holding 31,460 tokens, and the largest had 667. Raising `min_times_in_context` to 3, as README.md suggests, left 1,401. Raising `min_shared_contexts` to 3 instead, which it also suggests, gave more: 5,032.
 - **Should it count that a token nearly always ends its sequence?** With a window of 1, take 998 of "menu logout", 2 of "menu logout cart" and 1,000 of "menu browse cart". Browse and logout are a group at 1.00, though cart follows one every time and the other once in 500. Only the places that hold a neighbor go into a strength.
 - **Is it enough to warn of opposites?** Five each of "pay receipt done" and "pay declined done" give a group at 1.00, so receipt's headword is declined. README.md says to keep such tokens apart.
 - **Should the explorer split at no-break spaces?** Titles pasted from web pages may have them. "a b" with a no-break or an ideographic space is one token, so `--skip-repeats` doesn't take it for a repeat of plain "a b". README.md says "whatever its spacing".
