@@ -135,7 +135,18 @@ A `Group` has its `members`, with the most frequent first, and that one is its `
 
 **Read the groups before you use them as synonyms.** A group can hold opposites, since "receipt" and "declined" keep the same company, so put such tokens in `keep_apart`. A group can also arise by chance on thin evidence, as when two rare tokens each had the same two neighbors twice. Look at the `times` that it cites, and raise `min_times_in_context` if they're low. See [Limits](#limits).
 
-On five million tokens, 100,000 of them different, grouping text that's like prose took 4 s and another 190 MB, where asking for every token's substitutes took 35 s. With the loosest settings it took 13 s. The two are closest, and take about the same time, on a vocabulary that's nothing but families. A family of 2,000 took from under a second to 3 s, by the size of its profiles. Each token holds only a batch of its best pairs at a time.
+These are measurements on one machine, and not ceilings. The time grows with the number of pairs that share contexts, and with how many they share. The first three inputs have five million tokens, about 100,000 of them different.
+
+| Input | Window | Grouping | Every token's substitutes |
+|-|-|-|-|
+| Random tokens, a few of them very common | 2 | 13 to 15 s, or up to 20 s with the loosest settings | About 5 minutes |
+| 8,000 parts that each have two names | 1 | 19 to 25 s | 60 to 120 s |
+| One family of 15,000 | 1 | 25 to 40 s | 60 to 95 s |
+| A family of 2,000 in titles of three tokens | 1 | Under a second | About a second |
+| The same, with a million lists of two to keep apart | 1 | About a second | About a second |
+| A family of 2,000 in titles of ten tokens | 5 | 6 to 8 s, and 13 s in an earlier version | 10 to 21 s |
+
+Grouping can be the slower of the two. When those 16,000 names were each kept apart from the group that they were most like, it took 115 s, a little more than their substitutes. It never holds all the pairs, only a batch of the best for each token.
 
 ## How it scores
 
@@ -161,10 +172,10 @@ Those ten million tokens, 100,000 of them different, took 4 s and 700 MB to coun
 ## What's proved
 
 These hold for every call that returns. They don't say that any score is right, or that an answer is the best one. That's [only tested](#whats-only-tested).
-- **Counting.** Adding a sequence that isn't skipped adds exactly its own tokens, its length, and its own pairs within the window. Two tokens that never share a sequence are never neighbors.
+- **Counting.** Adding a sequence that isn't skipped adds exactly its own tokens, its length, and its own pairs within the window. Two tokens that never share a sequence are never neighbors, whether or not you skip repeats.
 - **Repeats.** A sequence is skipped exactly when you chose to skip repeats and supplied the very same one before, so two that differ are never confused. Skipping adds 1 to `repeats_skipped`, and changes no total. With the choice off, no sequence is skipped, or kept in memory.
 - **Batches.** Merging adds up the totals for every token and pair, and the grand total. If you skip repeats, it adds those of just the sequences that are new. Either way, counting in batches gives the same totals and the same number skipped (proved.stet). A merge is refused exactly when the windows or the choices to skip differ, and then changes nothing.
-- **Rare tokens.** A token has evidence exactly when it was counted at least `min_occurrences` times, which leaves out skipped repeats. Asking a `Thesaurus` about tokens fails with `LacksEvidence` exactly when one of them lacks it, and reports the first, with its true count. No such token is offered as a substitute or a companion, and nor is the token that you asked about.
+- **Rare tokens.** A token has evidence exactly when your sequences hold it at least `min_occurrences` times. If you skip repeats, each different sequence counts once. Asking a `Thesaurus` about tokens fails with `LacksEvidence` exactly when one of them lacks it, and reports the first, with its true count. No such token is offered as a substitute or a companion, and nor is the token that you asked about.
 - **Chance.** `associations` lists, once each, exactly the contexts that the token had more often than chance, and at least `min_times_in_context` times. Chance is worked out from the counts, with no rounding.
 - **What's cited.** Every context cited for a substitute or a comparison is such an association of both tokens. Every one cited for a companion is an association of your token, with the companion as its neighbor. Each was seen exactly as often as is cited.
 - **Something is cited.** Unless `max_contexts` is 0, every substitute and companion cites a context, and so does every comparison whose similarity isn't 0. No answer cites more than `max_contexts`.
@@ -174,6 +185,7 @@ These hold for every call that returns. They don't say that any score is right, 
 - **Every group is sound.** It has two or more members, all with evidence, and at least `min_shared_contexts` contexts are associations of them all. No two are in the same list to keep apart, or are companions unless you allow it. The similarity that's worked out for every two members reaches `min_similarity`, to within 1e-9. That it's worked out correctly, and is what `compare` gives, is only tested.
 - **Every token has one place.** Each token that you supplied is in just one group or one of the two lists, and just once. It's in `lacking_evidence` exactly when it lacks evidence.
 - **What a group cites.** Every context that it cites is an association of each member, and was seen with that member exactly as often as is cited. It cites `shared_count` of them, or `max_contexts` if that's fewer.
+- **What the explorer prints.** No line of its answers holds a control character. That each one is spelled as its escape, and that other characters are left alone, is only tested. Its messages about a bad option or file come from Stet's libraries, and aren't covered.
 
 ## What's checked on every call
 
@@ -189,8 +201,8 @@ The proofs stop at floats. So these are compared with a slow, plain model (tests
 
 Those tests also cover `shared_count`, `is_also_companion`, that `shared_by` leaves nobody out, that a tie isn't empty, and that an answer with no limit cites each of its contexts once.
 
-Groupings are compared with the model on those generated sequences, and on 200 catalogs in which dozens of tokens compete. So it's only tested that the groups are the ones that the order of pairs defines, and so that any are found at all. The same goes for a group's `similarity` and `shared_count`, that it cites no context twice, every order in a grouping, and `group_of`.
+Groupings are compared with the model on those generated sequences, on 200 catalogs in which dozens of tokens compete, and on a few larger ones whose parts have several names. So it's only tested that the groups are the ones that the order of pairs defines, and so that any are found at all. The same goes for a group's `similarity` and `shared_count`, that it cites no context twice, every order in a grouping, and `group_of`.
 
 For batches and repeats, the totals are proved, and it's only tested that the same totals give the same answers. In those tests, batches change no answer, even in its last bit, and skipping repeats gives the same associations, substitutes, companions and groups as weeding them out by hand. A script times skipping on five million tokens. Its memory was only measured by hand.
 
-Other tests cover the defaults, the failures' messages, the explorer's verdicts, groups and number skipped, which side is called `before`, `tokens`, `has_same_totals`, the order of ties, and odd ones out that are just inside or outside a tie. They also find families that were planted in a noisy catalog, and run a million tokens. Scripts search for close calls in long lists, and check that a query doesn't take quadratic time on a very common token or a large vocabulary. Another times grouping against asking for substitutes, on five million tokens and on a family of 2,000. Its memory was only measured by hand.
+Other tests cover the defaults, the failures' messages, the explorer's line endings, verdicts, groups and number skipped, which side is called `before`, `tokens`, `has_same_totals`, the order of ties, and odd ones out that are just inside or outside a tie. They also find families that were planted in a noisy catalog, and run a million tokens. Scripts search for close calls in long lists, and check that a query doesn't take quadratic time on a very common token or a large vocabulary. Others time grouping against asking for substitutes, on five million tokens, on a family of 2,000 and on drawn catalogs of many shapes, and time a million lists to keep apart. slow/groups.stet, which is run by hand, times the parts with two names and the family of 15,000. Grouping's memory was only measured by hand.

@@ -84,7 +84,7 @@ fn try_a_very_large_family() {
 }
 
 // Each name runs through its first pairs before it meets its other name. That costs more searches,
-// so grouping takes nearly a round. The rest allows for noise.
+// so grouping takes about a round. The rest allows for noise.
 fn try_names_that_are_kept_from_a_group() {
   var counts = Counts(1), keep_apart = List<List<Text>>()
   for generic in 0..20 { add_to_every_shop(edit counts, "generic{generic}") }
