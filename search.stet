@@ -1,5 +1,4 @@
 // Compares one token with many at once, and only visits those that share a context with it.
-import hint
 import ./clusters { Rules }
 import ./counting { ContextKey, TokenId }
 import ./profiles { cosine }
@@ -91,10 +90,8 @@ fn Holders.count_before(self, end: Int) -> Int {
   @places.partition_point(place => place < end)
 }
 
-// Most of the time goes here. It's kept apart from its caller so that it has the registers to
-// itself.
+// Most of the time goes here.
 fn add_term(edit overlaps: [Overlap], holders: Holders, size: Int, strength: F64, counts: Bool) {
-  hint.no_inline()
   strengths = holders.strengths[..size]
   contexts = F64(Int(counts))
   for at, place in holders.places[..size] {
