@@ -55,6 +55,25 @@ test "the most similar pair goes first, and tied ones go in the order of their b
   expect summary(book_of(lines + ["dry beer tonight"]).groups()) == ["beer cider 0.7350"]
 }
 
+test "tied pairs go by their lesser token first" {
+  lines = five_each([
+    "l0 a r0", "l0 b r1", "l0 d r0", "l0 d r1", "l0 e r0", "l0 g r0", "l0 g r1", "l1 c r0",
+    "l1 c r1", "l1 d r1", "l1 f r1", "l1 g r0",
+  ])
+  grouping = book_of(lines).groups(at_least(0.0))
+  expect summary(grouping) == ["c f 0.8759", "d g a e 0.6197", "l0 l1 0.2114", "r0 r1 0.3107"]
+  expect grouping.ungrouped == ["b"] and grouping.lacking_evidence == []
+}
+
+test "a group's least similar pair may lie within either of the two that were joined" {
+  lines = five_each([
+    "l0 a r0", "l0 b r0", "l0 e r1", "l0 f r1", "l0 g r1", "l0 h r0", "l0 i r1", "l1 a r1",
+    "l1 c r0", "l1 d r0", "l1 e r0", "l1 f r1", "l1 i r0", "l1 j r1",
+  ])
+  expect summary(book_of(lines).groups(GroupSettings { min_shared_contexts: 1 }))
+    == ["a e f i g j 0.5000", "b c d h 0.5000"]
+}
+
 test "the contexts have to be shared by all the members at once" {
   book = book_of(five_each(["a x b", "a y b", "c y d", "c z d", "e x f", "e z f"]))
   expect summary(book.groups()) == ["x y 0.5000"]
@@ -110,6 +129,15 @@ test "a group cites its shared contexts, with each member's evidence" {
     ["ripe (1 before): 5 5", "bunch (1 after): 5 5"],
     ["m8 (1 after): 6 5 5", "steel (1 before): 6 5 5"],
   ]
+}
+
+test "only the places that hold a neighbor count" {
+  lines: List<Text> = List.filled(998, "menu logout")
+    + List.filled(2, "menu logout cart")
+    + List.filled(1000, "menu browse cart")
+  grouping = book_of(lines).groups()
+  expect summary(grouping) == ["browse logout 1.0000"]
+  expect citations(grouping.groups[0]) == ["cart (1 after): 1000 2", "menu (1 before): 1000 1000"]
 }
 
 test "a merged batch can change a group's members and their order" {

@@ -158,3 +158,11 @@ test "a batch that made the other choice is refused, and changes nothing" {
   expect counts.has_same_totals(counted(split(["a b"]), 1))
   expect counts.skip_repeats == skip_repeats and counts.repeats_skipped == 0
 }
+
+test "a batch that differs in both ways is refused for its window, and changes nothing" {
+  var counts = counted(split(["a b", "a b"]), 2, skip_repeats: true)
+  expect counts.merge(counted(split(["c"]), 3)) fails DifferentWindows(refusal)
+    and "{refusal}" == "can't merge a batch whose window is 3 into counts whose window is 2"
+  expect counts.total_occurrences() == 2 and counts.occurrences("c") == 0
+  expect counts.repeats_skipped == 1
+}
