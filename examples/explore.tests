@@ -8,16 +8,37 @@ fn explored(lines: [Text], arguments: Str) -> List<Text> {
   output(lines.join("\n"), arguments).lines().map(line => "{line}")
 }
 
-// All that the explorer prints for a file that holds this text.
-fn output(text: Str, arguments: Str) -> Text {
+// All that the explorer prints for a file that holds this text, with a window of 1.
+fn output(text: Str, arguments: Str) -> Text { output_by_default(text, "--window 1 {arguments}") }
+
+// The same, with no option but those in the arguments.
+fn output_by_default(text: Str, arguments: Str) -> Text {
   var printed = ""
   scenarios.run(main, autostart: false, files: [("in", text.bytes)], () => {
-    run = run_command("--window 1 in {arguments}")
+    run = run_command("in {arguments}")
     expect run.exit_code == 0 and run.stderr == ""
     printed = run.stdout
   })
 
   printed
+}
+
+test "by default, the window is 2, and there are five substitutes with three contexts each"
+    with scenarios {
+  titles = five_each(List.filled_by(7, number => "buy new steel p{number} m8 zinc box"))
+  expect output_by_default(titles.join("\n"), "p0").lines() == [
+    "Substitutes for p0",
+    "  p1                     1.00  steel (1 before), new (2 before), m8 (1 after)",
+    "  p2                     1.00  steel (1 before), new (2 before), m8 (1 after)",
+    "  p3                     1.00  steel (1 before), new (2 before), m8 (1 after)",
+    "  p4                     1.00  steel (1 before), new (2 before), m8 (1 after)",
+    "  p5                     1.00  steel (1 before), new (2 before), m8 (1 after)",
+    "Companions of p0",
+    "  m8                    10.85  m8 (1 after)",
+    "  new                   10.85  new (2 before)",
+    "  steel                 10.85  steel (1 before)",
+    "  zinc                  10.85  zinc (2 after)",
+  ]
 }
 
 test "a token with an empty profile is named, and the rest are judged" with scenarios {
@@ -120,16 +141,50 @@ test "each use of --keep-apart is a list of its own" with scenarios {
     == ["banana, plantain", "screw, bolt, stud"]
 }
 
-test "a setting that's out of range is refused" with scenarios {
+fn bolts_and_screws() -> List<Text> { five_each(["steel bolt m8", "steel screw m8"]) }
+
+test "a list to keep apart isn't split at a comma or a no-break space, or joined to the next"
+    with scenarios {
+  expect grouped(bolts_and_screws(), "--keep-apart 'bolt screw'") == []
+
+  flags = each(
+    "--keep-apart bolt,screw",
+    "--keep-apart 'bolt\u{a0}screw'",
+    "--keep-apart bolt --keep-apart screw",
+  )
+  expect grouped(bolts_and_screws(), flags) == ["bolt, screw"]
+}
+
+test "a line is split at a space or a tab, but not at a no-break space" with scenarios {
+  expect explored(["a b", "a\u{a0}b", "a\tb"], "--skip-repeats") == ["Repeats skipped: 1"]
+  expect explored(["a b", "a\u{a0}b"], "--skip-repeats") == ["Repeats skipped: 0"]
+}
+
+test "without --groups, the settings for groups change nothing" with scenarios {
+  expect explored(bolts_and_screws(), "--min-similarity 1 --keep-apart 'bolt screw' bolt")
+    == explored(bolts_and_screws(), "bolt")
+}
+
+test "a setting that's out of range is refused, with or without --groups" with scenarios {
+  groups = each("--groups", "")
   (flag, value) = each(
+    ("--window", "0"),
+    ("--min-similarity", "2"),
     ("--min-similarity", "1.01"),
     ("--min-similarity", "-0.01"),
     ("--min-similarity", "nan"),
     ("--min-shared-contexts", "0"),
   )
   scenarios.run(main, autostart: false, files: [("in", "red car".bytes)], () => {
-    run = run_command("--groups {flag} {value} in")
+    run = run_command("{groups} {flag} {value} in")
     expect run.exit_code == 2 and run.stdout == "" and run.stderr.contains(flag)
+  })
+}
+
+test "a file that isn't UTF-8 is refused" with scenarios {
+  scenarios.run(main, autostart: false, files: [("in", [u8(0xff)])], () => {
+    run = run_command("--window 1 --skip-repeats --groups in bolt")
+    expect run.exit_code == 1 and run.stdout == ""
   })
 }
 
