@@ -1,8 +1,16 @@
 // Goes through the pairs of tokens from the most similar down, without holding them all.
 //
-// Each token starts with a batch of its best pairs, and teams.stet finds more when that runs out. A
-// join that isn't sound never becomes so as its clusters grow. So those later batches only need the
-// best pair for each other cluster, and none for those that are already ruled out.
+// Each token starts with a batch of its best pairs, and teams.stet finds more when that runs out.
+// Most pairs are never tried. No proof covers that, so here is why none that makes a join is lost.
+//
+// 1. A join that isn't sound never becomes so as its clusters grow. So a pair can be dropped as
+//    soon as anything rules out joining its two clusters.
+// 2. Only the best pair between two clusters matters, since after its turn they're either one
+//    cluster or ruled out.
+// 3. Every pair between two clusters has an owner. A token owns all its pairs until it's in a team.
+//    Once both tokens are in teams, the team that was formed later owns the pair.
+// 4. An owner's batch has the best of its pairs that 1 and 2 leave, and the next batch is found
+//    right after the turn of its last link. So the queue never gets ahead of a pair that matters.
 import ./clusters { Clusters, Rules }
 import ./counting { TokenId }
 import ./links { Batch, Link, Rank, Shortlist, goes_before }

@@ -1,13 +1,16 @@
 // Finds more links for the tokens whose first batches have run out.
 //
-// When a token's does, it forms a team with the rest of its cluster, apart from those that are in
-// one already. A team takes over all the pairs between its members and those of earlier teams.
-// Their pairs with any other token are still in that one's first batch, or come after it, so they
-// can wait for its team. A large family therefore doesn't keep searching for its next member, and a
-// cluster isn't offered another that one of its team is too unlike.
+// Such a token forms a team with others of its cluster, and they search together. A large family
+// therefore doesn't keep searching for its next member, and a cluster isn't offered another that
+// one of its team is too unlike.
+//
+// A team owns the pairs between its members and every token that was already in a team when it was
+// formed. Any other token owns its own pairs, or has passed them to a later team. The top of
+// pairs.stet says why that loses none.
 import ./clusters { Clusters, Rules }
 import ./counting { TokenId }
 import ./links { Batch, Link, Rank, Shortlist, goes_before }
+import ./prospects { Prospects }
 import ./search { Place, Search }
 
 // A team's batches grow, so that it needs few searches. To bound the memory, they stop at the most
@@ -15,32 +18,28 @@ import ./search { Place, Search }
 const batch_growth = 4
 const max_batch_size = 256
 
-// When a team's batch runs out, its whole cluster forms a new team, since newer members may rule
-// out more clusters. To limit what a search costs, a team only grows by up to this factor at once.
+// A team only grows by up to this factor at once.
 const max_team_growth = 16
 
-// It has the pairs between its members and the tokens whose places are before `end`.
+// Its members are all in one cluster. It owns their pairs with the tokens whose places are before
+// `end`.
 data Team { members: List<TokenId>, end: Int }
 
 // A member of an earlier team, and where its cluster is.
 data Candidate { place: Place, home: TokenId }
-
-// What a search has learned about a cluster, with the best link to it so far.
-type Prospect = unseen | linked(Link) | refused
 
 internal type Teams {
   // The tokens in the order of their bytes.
   ids: [TokenId],
   rules: read Rules,
   // It has every team's members, in the order that they first joined one.
-  members: Search,
+  search: Search,
   // These two are by the tokens' ids.
   ranks: List<Rank>,
   leaders: List<TokenId?>,
   // A team's leader is the token that formed it.
   by_leader: Map<TokenId, Team> = Map(),
-  // This is scratch space by cluster, and is left unseen.
-  prospects: List<Prospect>,
+  prospects: Prospects,
 }
 
 internal fn Teams.new(ids: [TokenId], rules: Rules) -> Teams {
@@ -50,10 +49,10 @@ internal fn Teams.new(ids: [TokenId], rules: Rules) -> Teams {
   Teams {
     ids,
     rules,
-    members: Search(rules),
+    search: Search(rules),
     ranks,
     leaders: List.filled(ids.size, none),
-    prospects: List.filled(ids.size, :unseen),
+    prospects: Prospects(ids.size),
   }
 }
 
@@ -83,19 +82,27 @@ internal fn Teams.next_batch(
   best.into_batch()
 }
 
+// The team that the leader's next search is for.
 fn Teams.team_for(edit self, leader: TokenId, cluster: [TokenId]) -> Team {
   match @by_leader.swap_remove(leader) {
+    // Its first batch has run out. The cluster's other teams have their own, so needn't search yet.
     none => @form(leader, cluster.filter(id => @leaders[id] is none))
+
+    // A search compares each of the team, so taking in a much larger cluster would cost too much.
+    // The team still owns the same pairs, and the rest of the cluster's keep their owners.
     some(team) if cluster.size > team.members.size * max_team_growth => team
+
+    // The whole cluster searches, since its newer members may rule out more of the others.
     some(_) => @form(leader, copy cluster)
   }
 }
 
+// `members` has all of an earlier team or none of it, since the new team replaces any that it has.
 fn Teams.form(edit self, leader: TokenId, take members: List<TokenId>) -> Team {
-  end = @members.ids.size
+  end = @search.ids.size
   for id in members {
     match replace(edit @leaders[id], leader) {
-      none => @members.add(id)
+      none => @search.add(id)
       some(former) => _ = @by_leader.swap_remove(former)
     }
   }
@@ -103,61 +110,61 @@ fn Teams.form(edit self, leader: TokenId, take members: List<TokenId>) -> Team {
   Team { members, end }
 }
 
-// It leaves out a cluster if any candidate in that can't be paired with one of the team.
+// The best link that the team owns to each cluster that it might still join.
 fn Teams.best_link_to_each_cluster(edit self, team: Team, joined: Clusters) -> List<Link> {
-  own = joined.homes[team.members[0]]
+  first = team.members[0]
+  own = joined.homes[first]
+  shared = joined.all[own].shared
+  end = @unsettled_end(team, own, joined) else return []
 
-  // The latest teams have often joined this cluster, and needn't be compared.
-  last_open = @members.ids[..team.end].find_last_where(
-    id => not joined.are_settled(own, joined.homes[id])
-  ) else return []
+  // Every two members of a group share a context. So if a cluster can be joined, any one of the
+  // team finds all its tokens before `end`. A token that only a later member would find shares
+  // nothing with the first, which rules out its cluster.
+  @search.compare(first, shared, end)
+  var candidates = @found_outside(own, joined)
+  @sift(edit candidates, first)
 
-  var candidates = List<Candidate>(), homes = List<TokenId>()
-  for at, id in team.members {
-    @members.compare(id, joined.all[own].shared, last_open + 1)
-    if at == 0 { candidates = @found_outside(own, joined) }
-    for candidate in candidates {
-      if @prospects[candidate.home] is :unseen { homes.push(candidate.home) }
-      @prospects[candidate.home].take_in(@link(id, candidate.place))
-    }
-
-    candidates.retain(candidate => @prospects[candidate.home] is not :refused)
+  for id in team.members[1..] {
     if candidates.is_empty() { break }
+    @search.compare(id, shared, end)
+    @sift(edit candidates, id)
   }
 
-  var found = List<Link>()
-  for home in homes {
-    if replace(edit @prospects[home], :unseen) is :linked(link) { found.push(link) }
-  }
+  @prospects.take_best_links()
+}
 
-  found
+// Where the team's search can stop, or none if there's nothing to search. The tokens from there on
+// are in its own cluster, as the latest teams often are, or in one that's ruled out.
+fn Teams.unsettled_end(self, team: Team, own: TokenId, joined: Clusters) -> Int? {
+  earlier = @search.ids[..team.end]
+  last = try earlier.find_last_where(id => not joined.are_settled(own, joined.homes[id]))
+  last + 1
 }
 
 fn Teams.found_outside(self, own: TokenId, joined: Clusters) -> List<Candidate> {
   var candidates = List<Candidate>()
-  for place in @members.found {
-    home = joined.homes[@members.ids[place]]
+  for place in @search.found {
+    home = joined.homes[@search.ids[place]]
     if home != own { candidates.push(Candidate { place, home }) }
   }
 
   candidates
 }
 
-// `id` is the token that was last compared.
-fn Teams.link(self, id: TokenId, place: Place) -> Link? {
-  similarity = try @members.similarity(place)
-  a = @ranks[id]
-  b = @ranks[@members.ids[place]]
-  Link { similarity, lesser: min(a, b), greater: max(a, b) }
+// Pairs each candidate with `id`, which was just compared, and drops those whose clusters that
+// rules out.
+fn Teams.sift(edit self, edit candidates: List<Candidate>, id: TokenId) {
+  for candidate in candidates {
+    @prospects.take_in(candidate.home, @link(id, candidate.place))
+  }
+
+  candidates.retain(candidate => not @prospects.is_refused(candidate.home))
 }
 
-// A pair with no link can't share a group, so nor can their clusters.
-fn Prospect.take_in(edit self, pair: Link?) {
-  if self is :refused { return }
-  match pair {
-    none => self = :refused
-    some(link) => if not (self is :linked(best) and goes_before(best, link)) {
-      self = :linked(link)
-    }
-  }
+// `id` is the token that was last compared.
+fn Teams.link(self, id: TokenId, place: Place) -> Link? {
+  similarity = try @search.similarity(place)
+  a = @ranks[id]
+  b = @ranks[@search.ids[place]]
+  Link { similarity, lesser: min(a, b), greater: max(a, b) }
 }
