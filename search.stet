@@ -6,11 +6,22 @@ import ./profiles { cosine }
 // One lookup in a Set costs about as much as going through this many items of a List.
 const items_per_lookup = 16
 
+// Clearing one overlap by its place costs about as much as clearing this many in a row.
+const overlaps_per_jump = 4
+
 // A token's position in the order that they were added.
 internal type Place = u32
 
 // The tokens that have a context, in the order of their places.
 data Holders { places: List<Place> = [], strengths: List<F64> = [] }
+
+// A token that others are compared with.
+data Target {
+  squared_length: F64,
+  // A token that it mustn't be paired with: at first itself, and then the last compared one that's
+  // in a list to keep apart with it. That stays true of the two, so it's never cleared.
+  kept_from: TokenId,
+}
 
 // What a token has in common with the one that's being compared. The count is a float so that one
 // instruction can add to both.
@@ -24,9 +35,10 @@ internal type Search {
   listed: List<List<Place>> = [],
   // These three are by place.
   internal readonly ids: List<TokenId> = [],
-  squared_lengths: List<F64> = [],
+  targets: List<Target> = [],
   overlaps: List<Overlap> = [],
-  // The last token that was compared has this squared length, and shares a context with these.
+  // The last token that was compared, its squared length and those that share a context with it.
+  compared: TokenId = 0,
   squared_length: F64 = 0.0,
   internal readonly found: List<Place> = [],
 }
@@ -38,7 +50,11 @@ internal fn Search.new(rules: Rules) -> Search {
 internal fn Search.add(edit self, id: TokenId) {
   place = Place(@ids.size)
   @ids.push(id)
-  @squared_lengths.push(@rules.vectors.profiles[id].squared_length)
+  @targets.push(Target {
+    squared_length: @rules.vectors.profiles[id].squared_length,
+    kept_from: id,
+  })
+
   @overlaps.push(Overlap {})
   for term in @rules.vectors.terms[id] {
     @holders[term.context].places.push(place)
@@ -55,9 +71,9 @@ internal fn Search.add(edit self, id: TokenId) {
 // that count toward sharing enough. The sums are in the order of its profile, so they round
 // exactly as they do in Profile.similarity.
 internal fn Search.compare(edit self, id: TokenId, shared: Set<ContextKey>, end: Int) {
-  for place in @found { @overlaps[place] = Overlap {} }
-  @found.clear()
+  @forget_found()
   vectors = @rules.vectors
+  @compared = id
   @squared_length = vectors.profiles[id].squared_length
 
   // If there's a lot to add up, it's cheaper to look through every place afterward.
@@ -73,7 +89,7 @@ internal fn Search.compare(edit self, id: TokenId, shared: Set<ContextKey>, end:
   }
 
   if is_dense { note_all(@overlaps[..end], edit @found) }
-  @strike_out_listed(@rules.apart_lists[id])
+  @mark_kept_apart()
 }
 
 // The similarity of the token at this place to the last that was compared. It's none if they aren't
@@ -81,8 +97,21 @@ internal fn Search.compare(edit self, id: TokenId, shared: Set<ContextKey>, end:
 internal inline fn Search.similarity(self, place: Place) -> F64? {
   overlap = @overlaps[place]
   if overlap.contexts < F64(@rules.min_shared_contexts) { return none }
-  similarity = cosine(overlap.product, @squared_length, @squared_lengths[place])
+  target = @targets[place]
+  if target.kept_from == @compared { return none }
+  similarity = cosine(overlap.product, @squared_length, target.squared_length)
   if similarity < @rules.min_similarity { none } else { similarity }
+}
+
+// Only the found tokens have overlaps, but if they're many, it's quicker to clear them all.
+fn Search.forget_found(edit self) {
+  if @found.size * overlaps_per_jump > @overlaps.size {
+    @overlaps.fill(Overlap {})
+  } else {
+    for place in @found { @overlaps[place] = Overlap {} }
+  }
+
+  @found.clear()
 }
 
 fn Holders.count_before(self, end: Int) -> Int {
@@ -116,26 +145,42 @@ fn note_all(overlaps: [Overlap], edit found: List<Place>) {
   }
 }
 
-// A token that's in any of these lists counts as sharing nothing. Short lists are quicker to read
-// through, and long ones to look up, so it looks up for only as long as reading would take.
-fn Search.strike_out_listed(edit self, lists: Set<Int>) {
-  begun = lists.keys().filter(list => list < @listed.size)
-  var lookups_left = begun.sum(list => @listed[list].size) / items_per_lookup
+// Marks every found token that's in a list to keep apart with the compared one. Either way marks
+// them all, so the choice is only for speed. Short lists are quicker to read through, and long ones
+// to look up, so it tries looking up for as long as reading would take.
+fn Search.mark_kept_apart(edit self) {
+  lists = @rules.apart_lists[@compared].keys().filter(list => list < @listed.size)
+  items = lists.sum(list => @listed[list].size)
+  is_done = @mark_by_looking_up(max_lookups: items / items_per_lookup)
+  if not is_done { @mark_by_reading(lists) }
+}
+
+// Looks for each found token's lists among the compared one's. Returns false if it ran out of
+// lookups before it had been through all those tokens.
+fn Search.mark_by_looking_up(edit self, max_lookups: Int) -> Bool {
+  lists = @rules.apart_lists[@compared]
+  var lookups = 0
   for place in @found {
-    if lookups_left <= 0 { break }
-    lookups_left -= 1
+    if lookups >= max_lookups { return false }
+
+    // Fetching the token's lists counts as one.
+    lookups += 1
     for list in @rules.apart_lists[@ids[place]] {
       if lists.has(list) {
-        @overlaps[place].contexts = 0.0
+        @targets[place].kept_from = @compared
         break
       }
 
-      lookups_left -= 1
+      lookups += 1
     }
   }
 
-  if lookups_left > 0 { return }
-  for list in begun {
-    for place in @listed[list] { @overlaps[place].contexts = 0.0 }
+  true
+}
+
+// Marks all the tokens in these lists, whether or not they were found.
+fn Search.mark_by_reading(edit self, lists: [Int]) {
+  for list in lists {
+    for place in @listed[list] { @targets[place].kept_from = @compared }
   }
 }
