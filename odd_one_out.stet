@@ -64,6 +64,9 @@ pub EmptyProfiles is Shown {
 // give the group's mean similarities without comparing every token with every other.
 data Pool { members: List<TokenId> = [], weight: F64 = 0.0, pair_products: F64 = 0.0 }
 
+// What one context adds to an Outlier's `similarity`, and to its `others_similarity`.
+data Portion { with_odd: F64, among_others: F64 }
+
 // Neither the list's order nor its repeats affect the verdict.
 pub fn Thesaurus.odd_one_out(self, tokens: [Str], max_contexts: Limit = 5) -> Verdict
     fails LacksEvidence | TooFewTokens | EmptyProfiles {
@@ -187,45 +190,68 @@ fn Thesaurus.outlier(self, odd: TokenId, others: [TokenId], max_contexts: Limit)
   claim is_justified(result.contexts.size, max_contexts)
     and @are_shared_among(others, result.contexts)
 
-  token = @counts.token(odd)
+  pools = @pools(others)
+  portions = @portions(odd, others, pools)
+  reasons = @reasons(odd, others, pools, portions)
+
+  // The odd one is over tie_margin below the others, so some context has to differ by that
+  // share. That's an argument about floats, which is checked here and not proved.
+  if reasons.is_empty() { panic("some context sets the odd one apart") }
+
+  Outlier {
+    token: @counts.token(odd),
+    similarity: portions.sum(each => each.with_odd),
+    // Rounding could take the similarity of identical profiles just past 1.
+    others_similarity: min(portions.sum(each => each.among_others), 1.0),
+    contexts: greatest_first(reasons, max_contexts),
+  }
+}
+
+// There's one for each of the others' pools, in the same order.
+fn Thesaurus.portions(
+  self,
+  odd: TokenId,
+  others: [TokenId],
+  pools: Map<ContextKey, Pool>,
+) -> List<Portion> {
   profile = @profiles[odd]
   pair_count = F64(others.size) * F64(others.size - 1) / 2.0
-  pools = @pools(others)
+  pools.map((key, pool) => {
+    weight = profile.contexts.get(key).map(evidence => profile.weight(evidence)) else 0.0
+    Portion {
+      with_odd: weight * pool.weight / F64(others.size),
+      among_others: pool.pair_products / pair_count,
+    }
+  })
+}
+
+// The gap has two shares. One comes from the others' contexts that the odd one has less of. The
+// other comes from those that it has more of, which dilute what it has in common with the rest.
+fn Thesaurus.reasons(
+  self,
+  odd: TokenId,
+  others: [TokenId],
+  pools: Map<ContextKey, Pool>,
+  portions: [Portion],
+) -> List<Contrast> {
+  proved require odd < @profiles.size and @are_pools_of(others, pools) and not others.has(odd)
+  claim @sets_apart(@counts.token(odd), result) and @are_shared_among(others, result)
+
   dilution = @dilution(odd, others)
-  var similarity = 0.0, others_similarity = 0.0, contexts = List<Contrast>()
-  var gap_from_less = 0.0, gap_from_more = 0.0
-  for key, pool in pools {
-    invariant @sets_apart(token, contexts) and @are_shared_among(others, contexts)
+  var contexts = @lacking_contexts(odd, others, pools, portions, dilution)
+  gap_from_less = contexts.sum(each => each.contribution)
+  gap_from_more = portions.sum(each => each.lost_to(dilution))
 
-    weight = if profile.contexts.get(key) is some(evidence) {
-      profile.weight(evidence)
-    } else {
-      0.0
-    }
-
-    with_odd = weight * pool.weight / F64(others.size)
-    among_others = pool.pair_products / pair_count
-    similarity += with_odd
-    others_similarity += among_others
-    if among_others <= with_odd { continue }
-
-    // What the odd one loses here just by dilution is down to the contexts that it has more of.
-    undiluted = with_odd * dilution
-    gap_from_more += min(undiluted, among_others) - with_odd
-    if pool.members.size >= 2 and among_others > undiluted * (1.0 + context_margin) {
-      gap_from_less += among_others - undiluted
-      contexts.push(@contrast(odd, key, :less, pool.members, among_others - undiluted))
-    }
-  }
-
+  // Nearly every token has more of some contexts than the rest do, whether or not it's odd. So
+  // those are only a reason if their share is the larger, as when it has all that the others have.
   if gap_from_more > gap_from_less {
     contexts.append(@excess_contexts(odd, others, pools, gap_from_more))
   }
 
-  // The odd one is over tie_margin below the others, so some context has to differ by that
-  // share. That's an argument about floats, which is checked here and not proved.
-  if contexts.is_empty() { panic("some context sets the odd one apart") }
+  contexts
+}
 
+fn greatest_first(take contexts: List<Contrast>, limit: Limit) -> List<Contrast> {
   contexts.sort_by(
     each => (
       -each.contribution,
@@ -234,10 +260,8 @@ fn Thesaurus.outlier(self, odd: TokenId, others: [TokenId], max_contexts: Limit)
       each.context.neighbor[..],
     )
   )
-  contexts.truncate(max_contexts)
-
-  // Rounding could take the similarity of identical profiles just past 1.
-  Outlier { token, similarity, others_similarity: min(others_similarity, 1.0), contexts }
+  contexts.truncate(limit)
+  contexts
 }
 
 // How many times less the same strength weighs in the odd one's profile than in the others', if its
@@ -245,6 +269,39 @@ fn Thesaurus.outlier(self, odd: TokenId, others: [TokenId], max_contexts: Limit)
 fn Thesaurus.dilution(self, odd: TokenId, others: [TokenId]) -> F64 {
   ratios = others.sum(id => (@profiles[odd].squared_length / @profiles[id].squared_length).sqrt())
   max(ratios / F64(others.size), 1.0)
+}
+
+// How much of the gap in this context would close if the odd one's profile weren't diluted.
+fn Portion.lost_to(self, dilution: F64) -> F64 {
+  if @among_others <= @with_odd { return 0.0 }
+  min(@with_odd * dilution, @among_others) - @with_odd
+}
+
+// The contexts that the others share, and in which a gap would remain even without dilution.
+fn Thesaurus.lacking_contexts(
+  self,
+  odd: TokenId,
+  others: [TokenId],
+  pools: Map<ContextKey, Pool>,
+  portions: [Portion],
+  dilution: F64,
+) -> List<Contrast> {
+  proved require odd < @profiles.size and @are_pools_of(others, pools) and not others.has(odd)
+  claim @sets_apart(@counts.token(odd), result) and @are_shared_among(others, result)
+
+  var contexts = List<Contrast>()
+  for at, portion in portions {
+    invariant @sets_apart(@counts.token(odd), contexts) and @are_shared_among(others, contexts)
+
+    holders = pools.value_at(at).members
+    undiluted = portion.with_odd * dilution
+    if holders.size >= 2 and portion.among_others > undiluted * (1.0 + context_margin) {
+      gap = portion.among_others - undiluted
+      contexts.push(@contrast(odd, pools.key_at(at), :less, holders, gap))
+    }
+  }
+
+  contexts
 }
 
 // Divides that much of the gap among the contexts that weigh more in the odd one's profile than
@@ -295,6 +352,7 @@ fn Thesaurus.pools(self, ids: [TokenId]) -> Map<ContextKey, Pool> {
   claim @are_pools_of(ids, result)
 
   var pools = Map<ContextKey, Pool>()
+  if ids.first() is some(first) { pools.reserve(@profiles[first].contexts.size) }
   for at, id in ids {
     invariant every _, pool in pools { pool.is_drawn_from(ids[..at]) }
 
@@ -314,8 +372,6 @@ fn Thesaurus.pools(self, ids: [TokenId]) -> Map<ContextKey, Pool> {
 
   pools
 }
-
-fn Thesaurus.spellings(self, ids: [TokenId]) -> List<Text> { ids.map(id => @counts.token(id)) }
 
 // The failure is about the first of the tokens that lacks evidence.
 pub spec fn Thesaurus.reports_first(self, lack: LacksEvidence, tokens: [Str]) -> Bool {

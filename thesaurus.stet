@@ -116,6 +116,8 @@ fn Thesaurus.evidenced_id(self, token: Str) -> TokenId {
   }
 }
 
+fn Thesaurus.spellings(self, ids: [TokenId]) -> List<Text> { ids.map(id => @counts.token(id)) }
+
 // The failure names this token, with its true count and the threshold that it falls short of.
 pub spec fn Thesaurus.reports(self, lack: LacksEvidence, token: Str) -> Bool {
   lack.token == token
