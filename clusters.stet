@@ -5,6 +5,9 @@ import ./vectors { Vectors, is_blank }
 // A refusal is only worth its memory if finding it again could take this many comparisons.
 const costly_comparisons = 64
 
+// A quick look for a list to keep apart that two clusters are both in tries at most this many.
+const max_lists_tried = 64
+
 // What a group is judged by.
 internal data Rules {
   vectors: Vectors,
@@ -88,7 +91,7 @@ fn Clusters.are_kept_apart(self, a: TokenId, b: TokenId) -> Bool {
 fn plainly_overlap(a: Set<Int>, b: Set<Int>) -> Bool {
   smaller = if a.size <= b.size { a } else { b }
   larger = if a.size <= b.size { b } else { a }
-  for at in 0..min(smaller.size, costly_comparisons) {
+  for at in 0..min(smaller.size, max_lists_tried) {
     if larger.has(smaller.key_at(at)) { return true }
   }
 

@@ -10,8 +10,8 @@ internal fn goes_before(a: Link, b: Link) -> Bool {
   (a.lesser, a.greater) < (b.lesser, b.greater)
 }
 
-// Its best link is last. If it has more, they all go after these.
-internal data Batch { links: List<Link>, room: Int, has_more: Bool }
+// The next links of a token or a team, with the best last. If it has more, they all go after these.
+internal data Page { links: List<Link>, room: Int, has_more: Bool }
 
 // Keeps the best of the links that it's given. It holds up to twice its room between sorts, so that
 // links which keep getting better cost little more than any others.
@@ -28,9 +28,9 @@ internal fn Shortlist.add(edit self, link: Link) {
   if @links.size == 2 * @room { @trim() }
 }
 
-internal fn Shortlist.into_batch(take self) -> Batch {
+internal fn Shortlist.into_page(take self) -> Page {
   @trim()
-  Batch { links: @links.reversed(), room: @room, has_more: @cutoff is not none }
+  Page { links: @links.reversed(), room: @room, has_more: @cutoff is not none }
 }
 
 fn Shortlist.trim(edit self) {

@@ -1,6 +1,6 @@
 // Goes through the pairs of tokens from the most similar down, without holding them all.
 //
-// Each token starts with a batch of its best pairs, and teams.stet finds more when that runs out.
+// Each token starts with a page of its best pairs, and teams.stet finds more when that runs out.
 // Most pairs are never tried. No proof covers that, so here is why none that makes a join is lost.
 //
 // 1. A join that isn't sound never becomes so as its clusters grow. So a pair can be dropped as
@@ -9,17 +9,17 @@
 //    cluster or ruled out.
 // 3. Every pair between two clusters has an owner. A token owns all its pairs until it's in a team.
 //    Once both tokens are in teams, the team that was formed later owns the pair.
-// 4. An owner's batch has the best of its pairs that 1 and 2 leave, and the next batch is found
+// 4. An owner's page has the best of its pairs that 1 and 2 leave, and the next page is found
 //    right after the turn of its last link. So the queue never gets ahead of a pair that matters.
 import ./clusters { Clusters, Rules }
 import ./counting { TokenId }
-import ./links { Batch, Link, Rank, Shortlist, goes_before }
+import ./links { Link, Page, Rank, Shortlist, goes_before }
 import ./search { Search }
 import ./teams { Teams }
 
-const first_batch_size = 16
+const first_page_size = 16
 
-// A link, and the token whose batch it's from. A team's batches belong to its leader.
+// A link, and the token whose page it's from. A team's pages belong to its leader.
 data Turn { link: Link, owner: Rank }
 
 fn is_sooner(a: Turn, b: Turn) -> Bool { goes_before(a.link, b.link) }
@@ -33,7 +33,7 @@ internal fn join_in_order(ids: [TokenId], rules: Rules) -> Clusters {
   while schedule.queue.pop(is_sooner) is some(turn) {
     link = turn.link
 
-    // A link can be in the batches of both its tokens.
+    // A link can be in the pages of both its tokens.
     if tried != link {
       joined.join_if_sound(ids[link.lesser], ids[link.greater], rules)
     }
@@ -48,11 +48,11 @@ internal fn join_in_order(ids: [TokenId], rules: Rules) -> Clusters {
 type Schedule {
   ids: [TokenId],
   rules: read Rules,
-  // It has the best remaining link of each batch.
+  // It has the best remaining link of each page.
   queue: Heap<Turn> = Heap(),
   teams: Teams,
   // This is by their owners' ranks.
-  batches: List<Batch>,
+  pages: List<Page>,
 }
 
 fn Schedule.new(ids: [TokenId], rules: Rules, alone: Clusters) -> Schedule {
@@ -61,7 +61,7 @@ fn Schedule.new(ids: [TokenId], rules: Rules, alone: Clusters) -> Schedule {
   var schedule = Schedule {
     ids,
     rules,
-    batches: first_batches(ids, rules, alone),
+    pages: first_pages(ids, rules, alone),
     teams: Teams(ids, rules),
   }
 
@@ -70,8 +70,8 @@ fn Schedule.new(ids: [TokenId], rules: Rules, alone: Clusters) -> Schedule {
 }
 
 // Each pair is compared once, and offered to both of its tokens.
-fn first_batches(ids: [TokenId], rules: Rules, alone: Clusters) -> List<Batch> {
-  var lessers = Search(rules), best = List.filled(ids.size, Shortlist(first_batch_size))
+fn first_pages(ids: [TokenId], rules: Rules, alone: Clusters) -> List<Page> {
+  var lessers = Search(rules), best = List.filled(ids.size, Shortlist(first_page_size))
   for greater, id in ids {
     lessers.compare(id, alone.all[id].shared, greater)
     for lesser in lessers.found {
@@ -84,9 +84,9 @@ fn first_batches(ids: [TokenId], rules: Rules, alone: Clusters) -> List<Batch> {
     lessers.add(id)
   }
 
-  var batches = List<Batch>()
-  for shortlist in take best { batches.push(shortlist.into_batch()) }
-  batches
+  var pages = List<Page>()
+  for shortlist in take best { pages.push(shortlist.into_page()) }
+  pages
 }
 
 // Queues the owner's next link, now that this one has been tried.
@@ -94,9 +94,9 @@ fn Schedule.follow(edit self, turn: Turn, joined: Clusters) {
   id = @ids[turn.owner]
   if @teams.is_follower(id) { return }
 
-  edit batch = @batches[turn.owner]
-  if batch.links.is_empty() and batch.has_more {
-    batch = @teams.next_batch(id, turn.link, batch.room, joined)
+  edit page = @pages[turn.owner]
+  if page.links.is_empty() and page.has_more {
+    page = @teams.next_page(id, turn.link, page.room, joined)
   }
 
   @queue_next(turn.owner, joined)
@@ -104,7 +104,7 @@ fn Schedule.follow(edit self, turn: Turn, joined: Clusters) {
 
 // The last link is queued even if it's ruled out, since its turn is when to search again.
 fn Schedule.queue_next(edit self, owner: Rank, joined: Clusters) {
-  edit rest = @batches[owner].links
+  edit rest = @pages[owner].links
   while rest.pop() is some(link) {
     if rest.is_empty() or not joined.rules_out(@ids[link.lesser], @ids[link.greater], @rules) {
       @queue.push(Turn { link, owner }, is_sooner)

@@ -1,4 +1,4 @@
-// Finds more links for the tokens whose first batches have run out.
+// Finds more links for the tokens whose first pages have run out.
 //
 // Such a token forms a team with others of its cluster, and they search together. A large family
 // therefore doesn't keep searching for its next member, and a cluster isn't offered another that
@@ -9,24 +9,24 @@
 // pairs.stet says why that loses none.
 import ./clusters { Clusters, Rules }
 import ./counting { TokenId }
-import ./links { Batch, Link, Rank, Shortlist, goes_before }
+import ./links { Link, Page, Rank, Shortlist, goes_before }
 import ./prospects { Prospects }
-import ./search { Place, Search }
+import ./search { Search, TargetIndex }
 
-// A team's batches grow, so that it needs few searches. To bound the memory, they stop at the most
+// A team's pages grow, so that it needs few searches. To bound the memory, they stop at the most
 // that's set here for each member, or at the size of its profile if that's larger.
-const batch_growth = 4
-const max_batch_size = 256
+const page_growth = 4
+const max_page_size = 256
 
 // A team only grows by up to this factor at once.
 const max_team_growth = 16
 
-// Its members are all in one cluster. It owns their pairs with the tokens whose places are before
+// Its members are all in one cluster. It owns their pairs with the tokens whose indexes are before
 // `end`.
 data Team { members: List<TokenId>, end: Int }
 
 // A member of an earlier team, and where its cluster is.
-data Candidate { place: Place, home: TokenId }
+data Candidate { index: TargetIndex, home: TokenId }
 
 internal type Teams {
   // The tokens in the order of their bytes.
@@ -61,31 +61,31 @@ internal fn Teams.is_follower(self, id: TokenId) -> Bool {
   @leaders[id] is some(leader) and leader != id
 }
 
-// The leader's batch has run out at `tried`. These are its team's best links that come after that,
+// The leader's page has run out at `tried`. These are its team's best links that come after that,
 // and might still lead to a join.
-internal fn Teams.next_batch(
+internal fn Teams.next_page(
   edit self,
   leader: TokenId,
   tried: Link,
   last_room: Int,
   joined: Clusters,
-) -> Batch {
+) -> Page {
   team = @team_for(leader, joined.all[joined.homes[leader]].members)
-  most = team.members.sum(id => max(max_batch_size, @rules.vectors.terms[id].size))
-  var best = Shortlist(min(last_room * batch_growth * team.members.size, most))
+  most = team.members.sum(id => max(max_page_size, @rules.vectors.terms[id].size))
+  var best = Shortlist(min(last_room * page_growth * team.members.size, most))
   for link in @best_link_to_each_cluster(team, joined) {
     if not (goes_before(tried, link) and best.wants(link)) { continue }
     if not joined.rules_out(@ids[link.lesser], @ids[link.greater], @rules) { best.add(link) }
   }
 
   @by_leader[leader] = team
-  best.into_batch()
+  best.into_page()
 }
 
 // The team that the leader's next search is for.
 fn Teams.team_for(edit self, leader: TokenId, cluster: [TokenId]) -> Team {
   match @by_leader.swap_remove(leader) {
-    // Its first batch has run out. The cluster's other teams have their own, so needn't search yet.
+    // Its first page has run out. The cluster's other teams have their own, so needn't search yet.
     none => @form(leader, cluster.filter(id => @leaders[id] is none))
 
     // A search compares each of the team, so taking in a much larger cluster would cost too much.
@@ -143,9 +143,9 @@ fn Teams.unsettled_end(self, team: Team, own: TokenId, joined: Clusters) -> Int?
 
 fn Teams.found_outside(self, own: TokenId, joined: Clusters) -> List<Candidate> {
   var candidates = List<Candidate>()
-  for place in @search.found {
-    home = joined.homes[@search.ids[place]]
-    if home != own { candidates.push(Candidate { place, home }) }
+  for index in @search.found {
+    home = joined.homes[@search.ids[index]]
+    if home != own { candidates.push(Candidate { index, home }) }
   }
 
   candidates
@@ -155,16 +155,16 @@ fn Teams.found_outside(self, own: TokenId, joined: Clusters) -> List<Candidate> 
 // rules out.
 fn Teams.sift(edit self, edit candidates: List<Candidate>, id: TokenId) {
   for candidate in candidates {
-    @prospects.take_in(candidate.home, @link(id, candidate.place))
+    @prospects.take_in(candidate.home, @link(id, candidate.index))
   }
 
   candidates.retain(candidate => not @prospects.is_refused(candidate.home))
 }
 
 // `id` is the token that was last compared.
-fn Teams.link(self, id: TokenId, place: Place) -> Link? {
-  similarity = try @search.similarity(place)
+fn Teams.link(self, id: TokenId, index: TargetIndex) -> Link? {
+  similarity = try @search.similarity(index)
   a = @ranks[id]
-  b = @ranks[@search.ids[place]]
+  b = @ranks[@search.ids[index]]
   Link { similarity, lesser: min(a, b), greater: max(a, b) }
 }

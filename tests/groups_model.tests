@@ -55,7 +55,7 @@ fn crowded_corpus(edit rng: random.Rng) -> Corpus {
   Corpus { sequences, window: 1, min_occurrences: 2, min_times_in_context: 1 + rng.below(2) }
 }
 
-test "groups match the model when most tokens have more pairs than a batch holds" {
+test "groups match the model when most tokens have more pairs than a page holds" {
   set_time_limit(120s)
   var rng = random.new(each(0..6))
   corpus = aliased_corpus(edit rng)
