@@ -81,7 +81,8 @@ test "each reason is printed with its own direction" (mentions: List<Mention>) w
   lines = Noun.all.map(noun => "the {noun.name}")
     + mentions.map(mention => "the {mention.noun.name} {mention.next.name}")
   row = explored(five_each(lines), "cat dog car").last() else panic("expected a verdict")
-  match thesaurus_of(lines, window: 1).odd_one_out(["cat", "dog", "car"], max_contexts: 3) {
+  book = thesaurus_of(five_each(lines), window: 1)
+  match book.odd_one_out(["cat", "dog", "car"], max_contexts: 3) {
     :tie(tied) => expect row == "  is a tie between {tied.join(", ")}"
     :odd(odd) => {
       reasons = odd.contexts.map(cited => match cited.outlier_has {

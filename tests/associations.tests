@@ -1,13 +1,13 @@
 import thesaurus { Counts, LacksEvidence, Options, Thesaurus }
 import ./model
 import ./samples {
-  Corpus, Letter, Sample, after, before, counted, is_close, split, thesaurus_of, wide_corpus,
+  Corpus, Letter, Sample, after, before, five_each, is_close, thesaurus_of, wide_corpus,
   wide_tokens,
 }
 
 test "the most distinctive context comes first" {
-  [pot, the] =
-    thesaurus_of(["the tea pot", "the old mill"]).associations("tea") else panic("expected two")
+  book = thesaurus_of(five_each(["the tea pot", "the old mill"]), window: 2)
+  [pot, the] = book.associations("tea") else panic("expected two")
 
   // Of the 29 other occurrences, 5 are pot and 10 are the.
   expect pot.context == after("pot") and pot.evidence.times == 5
@@ -17,19 +17,20 @@ test "the most distinctive context comes first" {
 }
 
 test "a neighbor that's no more common than chance is dropped, however often it's seen" {
-  expect thesaurus_of(["tick tick tick tick"]).associations("tick").is_empty()
+  expect thesaurus_of(five_each(["tick tick tick tick"]), window: 2).associations("tick").is_empty()
 
-  book = thesaurus_of(["open tick", "open read", "tick tick tick tick tick tick"])
+  book =
+    thesaurus_of(five_each(["open tick", "open read", "tick tick tick tick tick tick"]), window: 2)
   expect book.associations("open").map(each => each.context) == [after("read")]
 }
 
 test "a context that was seen once is dropped by default" {
-  book = thesaurus_of(["tea"], ["tea cup", "tea pot", "tea pot"])
+  book = thesaurus_of(five_each(["tea"]) + ["tea cup", "tea pot", "tea pot"], window: 2)
   expect book.associations("tea").map(each => each.context) == [after("pot")]
 }
 
 test "a token lacks evidence until its fifth occurrence" {
-  book = thesaurus_of(["tea"], ["chai chai", "chai chai"])
+  book = thesaurus_of(five_each(["tea"]) + ["chai chai", "chai chai"], window: 2)
   expect book.has_evidence("tea") and not book.has_evidence("chai")
   expect book.associations("chai") fails LacksEvidence { token: "chai", occurrences: 4, needed: 5 }
   expect book.associations("mate") fails LacksEvidence { token: "mate", occurrences: 0, needed: 5 }
@@ -39,8 +40,8 @@ test "a token lacks evidence until its fifth occurrence" {
 
 test "a thesaurus can be made of nothing, or of one token" {
   expect not Thesaurus(Counts(1)).has_evidence("")
-  book =
-    Thesaurus(counted(split(["a"]), 1), Options { min_occurrences: 1, min_times_in_context: 1 })
+  options = Options { min_occurrences: 1, min_times_in_context: 1 }
+  book = thesaurus_of(["a"], window: 1, options: options)
   expect book.associations("a").is_empty()
 }
 
@@ -73,14 +74,14 @@ fn check_associations(corpus: Corpus, token: Str) {
 test "no answer rests on a context that's seen exactly as often as chance" {
   // Half of what follows a or b is x, and so are 30 of the 60 other occurrences.
   common: List<Text> = ["a x", "a p", "b x", "b q", "x", "x", "x", "x"]
-  tied = thesaurus_of(common, ["y"])
+  tied = thesaurus_of(five_each(common) + ["y"], window: 2)
   expect tied.associations("a").map(each => each.context) == [after("p")]
   expect tied.companions("a").map(each => each.token) == ["p"]
   expect tied.substitutes("a").is_empty() and tied.compare("a", "b").similarity == 0.0
   expect tied.odd_one_out(["a", "b", "p"]) == :tie(["a", "b", "p"])
 
   // With one more occurrence of something else, it's just above chance.
-  above = thesaurus_of(common, ["y", "y"])
+  above = thesaurus_of(five_each(common) + ["y", "y"], window: 2)
   expect above.companions("a").map(each => each.token) == ["p", "x"]
   expect above.substitutes("a").map(each => each.token) == ["b"]
   expect above.odd_one_out(["a", "b", "p"]) is :odd(odd) and odd.token == "p"

@@ -1,11 +1,12 @@
 import thesaurus { LacksEvidence }
 import ./model
 import ./samples {
-  Corpus, Sample, after, cafe, everything, is_close, thesaurus_of, wide_corpus, wide_tokens,
+  Corpus, Sample, after, cafe, everything, five_each, is_close, thesaurus_of, wide_corpus,
+  wide_tokens,
 }
 
 test "a token's neighbors are its companions, and its substitutes aren't" {
-  book = thesaurus_of(cafe)
+  book = thesaurus_of(five_each(cafe), window: 2)
   found = book.companions("tea").map(each => each.token)
 
   // The first two tie, as do the last four, and ties are in the order of their bytes.
@@ -14,13 +15,19 @@ test "a token's neighbors are its companions, and its substitutes aren't" {
 }
 
 test "a substitute that's a companion too is marked" {
-  book = thesaurus_of(["add salt now", "add pepper now", "add sugar now", "salt and pepper"])
+  book = thesaurus_of(
+    five_each(["add salt now", "add pepper now", "add sugar now", "salt and pepper"]),
+    window: 2,
+  )
   found = book.substitutes("salt").map(each => (each.token, each.is_also_companion))
   expect found == [("sugar", false), ("pepper", true)]
 }
 
 test "a companion cites each place where it stands, and limits leave its score alone" {
-  book = thesaurus_of(["lock unlock", "lock read unlock", "lock write unlock", "idle idle idle"])
+  book = thesaurus_of(
+    five_each(["lock unlock", "lock read unlock", "lock write unlock", "idle idle idle"]),
+    window: 2,
+  )
   unlock = book.companions("lock")[0]
   expect unlock.contexts.map(cited => (cited.context, cited.evidence.times))
     == [(after("unlock", 2), 10), (after("unlock"), 5)]
@@ -30,7 +37,7 @@ test "a companion cites each place where it stands, and limits leave its score a
 }
 
 test "a rare token has no companions, and isn't offered as one" {
-  book = thesaurus_of(["tea", "coffee"], ["masala tea", "masala tea"])
+  book = thesaurus_of(five_each(["tea", "coffee"]) + ["masala tea", "masala tea"], window: 2)
   expect book.companions("tea").is_empty()
   expect book.companions("masala") fails LacksEvidence {
     token: "masala",
@@ -40,7 +47,7 @@ test "a rare token has no companions, and isn't offered as one" {
 }
 
 test "a token that repeats isn't its own companion" {
-  book = thesaurus_of(["retry retry retry", "all is well"])
+  book = thesaurus_of(five_each(["retry retry retry", "all is well"]), window: 2)
   expect not book.associations("retry").is_empty() and book.companions("retry").is_empty()
 }
 

@@ -1,9 +1,7 @@
 import thesaurus {
   Counts, Group, GroupSettings, Grouping, LacksEvidence, Similarity, Thesaurus, Threshold,
 }
-import ./samples { catalog, counted, everything, five_each, split }
-
-fn book_of(lines: [Str]) -> Thesaurus { Thesaurus(counted(split(lines), 1)) }
+import ./samples { catalog, citations, counted, everything, five_each, split, thesaurus_of }
 
 fn summary(grouping: Grouping) -> List<Text> {
   grouping.groups.map(group => "{group.members.join(" ")} {group.similarity.to_fixed(4)}")
@@ -14,7 +12,7 @@ fn apart(lists: [Str]) -> GroupSettings { GroupSettings { keep_apart: split(list
 fn at_least(min_similarity: Similarity) -> GroupSettings { GroupSettings { min_similarity } }
 
 test "a catalog is divided into groups, tokens with none and tokens that lack evidence" {
-  book = book_of(catalog())
+  book = thesaurus_of(catalog(), window: 1)
   grouping = book.groups()
   expect summary(grouping) == ["banana plantain 1.0000", "screw bolt stud 1.0000"]
   expect grouping.groups.map(group => group.headword()) == ["banana", "screw"]
@@ -25,12 +23,12 @@ test "a catalog is divided into groups, tokens with none and tokens that lack ev
 }
 
 test "with nothing counted, all three lists are empty" {
-  grouping = book_of([]).groups()
+  grouping = thesaurus_of([], window: 1).groups()
   expect grouping.groups == [] and grouping.ungrouped == [] and grouping.lacking_evidence == []
 }
 
 test "tokens are only kept apart if they're in the same list" {
-  book = book_of(catalog())
+  book = thesaurus_of(catalog(), window: 1)
   grouping = book.groups(apart(["bolt screw nail anvil"]))
   expect summary(grouping) == ["banana plantain 1.0000", "bolt stud 1.0000"]
   expect grouping.ungrouped == ["bunch", "m8", "ripe", "screw", "steel", "washer"]
@@ -39,9 +37,10 @@ test "tokens are only kept apart if they're in the same list" {
 }
 
 test "a group needs enough shared contexts" {
-  expect book_of(catalog()).groups(GroupSettings { min_shared_contexts: 3 }).groups == []
+  book = thesaurus_of(catalog(), window: 1)
+  expect book.groups(GroupSettings { min_shared_contexts: 3 }).groups == []
 
-  cars = book_of(five_each(["red car", "blue car"]))
+  cars = thesaurus_of(five_each(["red car", "blue car"]), window: 1)
   expect cars.groups().groups == []
   expect summary(cars.groups(GroupSettings { min_shared_contexts: 1 })) == ["blue red 1.0000"]
 }
@@ -49,10 +48,11 @@ test "a group needs enough shared contexts" {
 test "the most similar pair goes first, and tied ones go in the order of their bytes" {
   lines =
     five_each(["cold ale please", "cold beer please", "dry beer tonight", "dry cider tonight"])
-  book = book_of(each(lines, lines.reversed()))
+  book = thesaurus_of(each(lines, lines.reversed()), window: 1)
   expect summary(book.groups()) == ["beer ale 0.7071"]
   expect summary(book.groups(apart(["ale beer"]))) == ["beer cider 0.7071"]
-  expect summary(book_of(lines + ["dry beer tonight"]).groups()) == ["beer cider 0.7350"]
+  expect summary(thesaurus_of(lines + ["dry beer tonight"], window: 1).groups())
+    == ["beer cider 0.7350"]
 }
 
 test "tied pairs go by their lesser token first" {
@@ -60,7 +60,7 @@ test "tied pairs go by their lesser token first" {
     "l0 a r0", "l0 b r1", "l0 d r0", "l0 d r1", "l0 e r0", "l0 g r0", "l0 g r1", "l1 c r0",
     "l1 c r1", "l1 d r1", "l1 f r1", "l1 g r0",
   ])
-  grouping = book_of(lines).groups(at_least(0.0))
+  grouping = thesaurus_of(lines, window: 1).groups(at_least(0.0))
   expect summary(grouping) == ["c f 0.8759", "d g a e 0.6197", "l0 l1 0.2114", "r0 r1 0.3107"]
   expect grouping.ungrouped == ["b"] and grouping.lacking_evidence == []
 }
@@ -70,18 +70,18 @@ test "a group's least similar pair may lie within either of the two that were jo
     "l0 a r0", "l0 b r0", "l0 e r1", "l0 f r1", "l0 g r1", "l0 h r0", "l0 i r1", "l1 a r1",
     "l1 c r0", "l1 d r0", "l1 e r0", "l1 f r1", "l1 i r0", "l1 j r1",
   ])
-  expect summary(book_of(lines).groups(GroupSettings { min_shared_contexts: 1 }))
+  expect summary(thesaurus_of(lines, window: 1).groups(GroupSettings { min_shared_contexts: 1 }))
     == ["a e f i g j 0.5000", "b c d h 0.5000"]
 }
 
 test "the contexts have to be shared by all the members at once" {
-  book = book_of(five_each(["a x b", "a y b", "c y d", "c z d", "e x f", "e z f"]))
+  book = thesaurus_of(five_each(["a x b", "a y b", "c y d", "c z d", "e x f", "e z f"]), window: 1)
   expect summary(book.groups()) == ["x y 0.5000"]
 }
 
 // Y is as similar to x as to z, and those two are much less alike.
 fn chain() -> Thesaurus {
-  book_of(five_each(["a x b", "a y b", "a z b", "c x d", "e z f"]))
+  thesaurus_of(five_each(["a x b", "a y b", "a z b", "c x d", "e z f"]), window: 1)
 }
 
 test "every two members have to be similar enough" {
@@ -103,8 +103,9 @@ test "falling short of the least similarity by 1e-9 counts as reaching it, and b
 
 test "companions in either direction only share a group if that's allowed" {
   spice = each("pepper", "sumac")
-  book = book_of(
-    five_each(["add salt now", "add {spice} now", "salt"]) + ["salt {spice}", "salt {spice}"]
+  book = thesaurus_of(
+    five_each(["add salt now", "add {spice} now", "salt"]) + ["salt {spice}", "salt {spice}"],
+    window: 1,
   )
   expect book.compare("salt", spice).is_also_companion
   expect not book.compare(spice, "salt").is_also_companion
@@ -118,14 +119,8 @@ test "settings out of range are refused" {
   expect Threshold.of(each(0, -1)) is none
 }
 
-fn citations(group: Group) -> List<Text> {
-  group.contexts.map(
-    cited => "{cited.context}: {cited.evidence.map(each => "{each.times}").join(" ")}"
-  )
-}
-
 test "a group cites its shared contexts, with each member's evidence" {
-  expect book_of(catalog()).groups().groups.map(group => citations(group)) == [
+  expect thesaurus_of(catalog(), window: 1).groups().groups.map(group => citations(group)) == [
     ["ripe (1 before): 5 5", "bunch (1 after): 5 5"],
     ["m8 (1 after): 6 5 5", "steel (1 before): 6 5 5"],
   ]
@@ -135,13 +130,13 @@ test "only the places that hold a neighbor count" {
   lines: List<Text> = List.filled(998, "menu logout")
     + List.filled(2, "menu logout cart")
     + List.filled(1000, "menu browse cart")
-  grouping = book_of(lines).groups()
+  grouping = thesaurus_of(lines, window: 1).groups()
   expect summary(grouping) == ["browse logout 1.0000"]
   expect citations(grouping.groups[0]) == ["cart (1 after): 1000 2", "menu (1 before): 1000 1000"]
 }
 
 test "a merged batch can change a group's members and their order" {
-  var counts = copy book_of(catalog()).counts
+  var counts = copy thesaurus_of(catalog(), window: 1).counts
   batch = List.filled(4, "steel nail m8") + List.filled(2, "steel stud m8")
   counts.merge(counted(split(batch), 1))
   grouping = Thesaurus(counts).groups()
@@ -155,14 +150,14 @@ test "a context is ranked by its weakest member, and not by its headword or its 
     + List.filled(2, "y uneven")
     + List.filled(6, "even")
     + five_each(["x even", "y even", "y alone"])
-  grouping = book_of(lines + List.filled(100, "filler")).groups(at_least(0.4))
+  grouping = thesaurus_of(lines + List.filled(100, "filler"), window: 1).groups(at_least(0.4))
   group = try grouping.groups.first_where(each => each.headword() == "x")
   expect citations(group) == ["even (1 after): 5 5", "uneven (1 after): 9 2"]
 }
 
 test "the limit is 5 by default, and only cuts the contexts, whose ties are in the usual order" {
   lines = five_each(["x z tea t r", "w y tea s q", "x z chai t r", "w y chai s q"])
-  book = Thesaurus(counted(split(lines), 2))
+  book = thesaurus_of(lines, window: 2)
   whole = book.groups(max_contexts: everything)
   expect whole.groups[0].members == ["chai", "tea"]
   expect whole.groups[0].contexts.map(cited => cited.context.neighbor).join("") == "yzwxstqr"
@@ -174,14 +169,14 @@ test "the limit is 5 by default, and only cuts the contexts, whose ties are in t
 }
 
 test "with a limit of 0, the catalog has the same groups and cites nothing" {
-  book = book_of(catalog())
+  book = thesaurus_of(catalog(), window: 1)
   bare = book.groups(max_contexts: 0)
   expect bare.groups == book.groups().groups.map(group => Group { ..group, contexts: [] })
   expect bare.ungrouped == book.groups().ungrouped and bare.lacking_evidence == ["nail"]
 }
 
 test "looking a token up gives its group, or none, or fails for lack of evidence" {
-  grouping = book_of(catalog()).groups()
+  grouping = thesaurus_of(catalog(), window: 1).groups()
   expect grouping.group_of("stud")?.headword() == "screw"
   expect grouping.group_of("banana") == grouping.groups[0]
   expect grouping.group_of("washer") is none
@@ -205,7 +200,7 @@ test "a token still finds its group after any number of better pairs were refuse
 
   // These keep "in" above chance for axle, however many rivals come before it too.
   lines.grow_by(10 * refused, "in axle out")
-  book = book_of(lines + List.filled(100, "filler"))
+  book = thesaurus_of(lines + List.filled(100, "filler"), window: 1)
   settings = GroupSettings { min_similarity: 0.0, keep_apart: [rivals + ["zed"]] }
   if refused > 0 {
     expect book.compare("axle", "rival0").similarity > book.compare("axle", "zed").similarity
@@ -250,7 +245,7 @@ test "one unlike pair keeps two large groups apart, but doesn't keep a third tok
     }
   }
 
-  book = book_of(five_each(lines) + List.filled(1000, "filler"))
+  book = thesaurus_of(five_each(lines) + List.filled(1000, "filler"), window: 1)
   furthest = book.compare("left0", "right0").similarity
   expect book.groups(at_least(furthest)).group_of("stray")?.members.size == 61
 

@@ -1,9 +1,9 @@
 // Compares whole groupings with the model's.
 import random
-import thesaurus { Counts, Group, GroupSettings, LacksEvidence, Similarity, Thesaurus }
+import thesaurus { Group, GroupSettings, LacksEvidence, Similarity }
 import ./model { Profiles, Similarities }
 import ./samples {
-  Corpus, Letter, Sample, Sequences, SmallThreshold, counted, everything, is_close, spelled,
+  Corpus, Letter, Sample, Sequences, SmallThreshold, everything, is_close, spelled,
 }
 
 type Tenths = Int where 0 <= it <= 10
@@ -123,10 +123,7 @@ fn check_groups(corpus: Corpus, settings: GroupSettings) -> List<Int> {
   }
 
   // Other batches, in another order, give the same answer to the last bit.
-  var counts = Counts(corpus.window)
-  backward = corpus.sequences.reversed()
-  for batch in backward.chunks(2) { counts.merge(counted(copy batch, corpus.window)) }
-  expect Thesaurus(counts, book.options).groups(settings, everything) == grouping
+  expect corpus.batched_thesaurus().groups(settings, everything) == grouping
 
   grouping.groups.map(group => group.members.size)
 }

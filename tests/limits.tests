@@ -1,13 +1,13 @@
 // Limits cut an answer's lists, and change nothing else.
 import thesaurus { Companion, Outlier, Substitute, Thesaurus }
-import ./samples { everything, thesaurus_of }
+import ./samples { everything, five_each, thesaurus_of }
 
 // A pump's 12 companions are the steps. Its 12 substitutes are the other pumps and the last step,
 // after which the steps start again. Each of those has at least 6 contexts.
 fn pumps() -> Thesaurus {
   steps = List.filled_by(12, number => " step{number}").join("").repeat(6)
   lines = List.filled_by(12, number => "pump{number}{steps}")
-  thesaurus_of(lines + ["valve leaks"], window: 72)
+  thesaurus_of(five_each(lines + ["valve leaks"]), window: 72)
 }
 
 test "by default, there are 10 substitutes with 5 contexts each" {

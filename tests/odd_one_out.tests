@@ -1,12 +1,12 @@
 import thesaurus { EmptyProfiles, LacksEvidence, Options, Thesaurus, TooFewTokens }
 import ./model
 import ./samples {
-  Corpus, Letter, Sample, after, before, cafe, counted, everything, is_close, spelled, split,
-  thesaurus_of, wide_corpus,
+  Corpus, Letter, Sample, after, before, cafe, counted, everything, five_each, is_close, spelled,
+  split, thesaurus_of, wide_corpus,
 }
 
 test "the odd one out lacks the contexts that the others share" {
-  :odd(outlier) = thesaurus_of(cafe)
+  :odd(outlier) = thesaurus_of(five_each(cafe), window: 2)
       .odd_one_out(["tea", "floor", "juice", "coffee"], max_contexts: 2)
     else panic("expected no tie")
   expect outlier.token == "floor" and outlier.similarity < outlier.others_similarity
@@ -16,13 +16,16 @@ test "the odd one out lacks the contexts that the others share" {
 }
 
 test "the list's order and repeats don't matter" {
-  book = thesaurus_of(cafe)
+  book = thesaurus_of(five_each(cafe), window: 2)
   expect book.odd_one_out(["floor", "tea", "floor", "floor", "coffee"])
     == book.odd_one_out(["coffee", "tea", "floor"])
 }
 
 test "nobody is singled out from tokens that are all alike, all unlike, or in two pairs" {
-  book = thesaurus_of(["red car", "blue car", "teal car", "big box", "small box", "ping pong"])
+  book = thesaurus_of(
+    five_each(["red car", "blue car", "teal car", "big box", "small box", "ping pong"]),
+    window: 2,
+  )
   expect book.odd_one_out(["red", "blue", "teal"]) == :tie(["blue", "red", "teal"])
   expect book.odd_one_out(["red", "big", "ping"]) == :tie(["big", "ping", "red"])
   expect book.odd_one_out(["red", "blue", "big", "small"]) == :tie(["big", "blue", "red", "small"])
@@ -71,14 +74,17 @@ test "a token that's only just odd among thousands has a context to show for it"
 }
 
 test "a token with the same contexts in other proportions is still justified as odd" {
-  book = thesaurus_of(["a x", "a x", "a y", "b x", "b x", "b y", "c x", "c y", "c y"])
+  book = thesaurus_of(
+    five_each(["a x", "a x", "a y", "b x", "b x", "b y", "c x", "c y", "c y"]),
+    window: 2,
+  )
   :odd(outlier) = book.odd_one_out(["a", "b", "c"]) else panic("expected no tie")
   expect outlier.token == "c"
   expect outlier.contexts.map(cited => (cited.context, cited.outlier_times)) == [(after("x"), 5)]
 }
 
 test "a token that's odd for a context of its own cites that, and not what they all have" {
-  book = thesaurus_of(["the cat", "the dog", "the car drives"])
+  book = thesaurus_of(five_each(["the cat", "the dog", "the car drives"]), window: 2)
   :odd(outlier) = book.odd_one_out(["cat", "dog", "car"]) else panic("expected no tie")
   expect outlier.token == "car"
   expect outlier.contexts.map(cited => cited.context) == [after("drives")]
@@ -89,19 +95,22 @@ test "a token that's odd for a context of its own cites that, and not what they 
 }
 
 test "a context of its own comes before one that the odd one has slightly less of" {
-  book = thesaurus_of(["the cat", "the dog", "the car drives", "all is well"], ["a car"])
+  book = thesaurus_of(
+    five_each(["the cat", "the dog", "the car drives", "all is well"]) + ["a car"],
+    window: 2,
+  )
   :odd(outlier) = book.odd_one_out(["cat", "dog", "car"]) else panic("expected no tie")
   expect outlier.contexts.map(cited => (cited.outlier_has, cited.context))
     == [(:more, after("drives")), (:less, before("the"))]
 }
 
 test "a rare token is reported as lacking evidence, and not as odd" {
-  book = thesaurus_of(cafe, ["anvil"])
+  book = thesaurus_of(five_each(cafe) + ["anvil"], window: 2)
   expect book.odd_one_out(["tea", "coffee", "anvil"]) fails LacksEvidence { token: "anvil", .. }
 }
 
 test "the first token that lacks evidence is reported, even in a list that's too short" {
-  book = thesaurus_of(cafe, ["anvil tongs tongs"])
+  book = thesaurus_of(five_each(cafe) + ["anvil tongs tongs"], window: 2)
   first = each("anvil", "tongs", "unseen")
   second = each("anvil", "tongs", "unseen")
 
@@ -111,7 +120,7 @@ test "the first token that lacks evidence is reported, even in a list that's too
 }
 
 test "a list needs three different tokens" {
-  book = thesaurus_of(cafe)
+  book = thesaurus_of(five_each(cafe), window: 2)
   expect book.odd_one_out([]) fails TooFewTokens { count: 0 }
   expect book.odd_one_out(["tea", "floor", "tea"]) fails TooFewTokens { count: 2 }
   refusal = TooFewTokens { count: 2 }
@@ -213,7 +222,7 @@ test "a context that all the tokens have alike isn't cited, however the sums rou
   names = List.filled_by(each(2..30), number => "pump{number}")
   var lines = List<Text>()
   for name in names { lines.append(["the {name} runs", "the z sits"]) }
-  book = thesaurus_of(lines)
+  book = thesaurus_of(five_each(lines), window: 2)
   :odd(outlier) = book.odd_one_out(names + ["z"]) else panic("expected no tie")
   expect outlier.contexts.map(cited => cited.context) == [after("runs")]
 }

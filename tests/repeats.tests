@@ -1,7 +1,8 @@
-import thesaurus { Counts, DifferentWindows, Group, LacksEvidence, Thesaurus }
+import thesaurus { Counts, DifferentWindows, LacksEvidence, Thesaurus }
 import ./model
 import ./samples {
-  Letter, Sample, Sequences, SmallWindow, counted, five_each, shop, spelled, split,
+  Letter, Sample, Sequences, SmallWindow, citations, counted, five_each, shop, spelled, split,
+  thesaurus_of,
 }
 
 fn skipping(lines: [Str]) -> Counts { counted(split(lines), 1, skip_repeats: true) }
@@ -63,20 +64,16 @@ test "an empty sequence can repeat, and differs from one empty token" {
   expect counts.repeats_skipped == 1 and counts.total_occurrences() == 1
 }
 
-fn citations(group: Group) -> List<Text> {
-  group.contexts.map(cited => "{cited.context} {cited.evidence.map(each => each.times)}")
-}
-
 test "boilerplate only forms a group if its repeats are counted" {
   once = Thesaurus(skipping(shop()))
   expect shop().size == 40 and once.counts.repeats_skipped == 28
   groups = once.groups().groups
   expect groups.map(group => group.members) == [["bolt", "screw"]]
-  expect citations(groups[0]) == ["steel (1 before) [5, 5]", "m8 (1 after) [5, 5]"]
+  expect citations(groups[0]) == ["steel (1 before): 5 5", "m8 (1 after): 5 5"]
 
-  with_copies = Thesaurus(counted(split(shop()), 1)).groups().groups
+  with_copies = thesaurus_of(shop(), window: 1).groups().groups
   expect with_copies.map(group => group.members) == [["returns", "shipping"], ["screw", "bolt"]]
-  expect citations(with_copies[1]) == ["steel (1 before) [25, 5]", "m8 (1 after) [25, 5]"]
+  expect citations(with_copies[1]) == ["steel (1 before): 25 5", "m8 (1 after): 25 5"]
 }
 
 test "a copy of a thesaurus's counts remembers its sequences" {

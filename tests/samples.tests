@@ -1,6 +1,6 @@
 // Ways to make sequences and counts for the tests.
 import random
-import thesaurus { Context, Counts, Options, Side, Thesaurus }
+import thesaurus { Context, Counts, Group, Options, Side, Thesaurus }
 
 // With only five, generated sequences often share their tokens.
 pub type Letter = a | b | c | d | e
@@ -68,13 +68,18 @@ pub fn Sample.corpus(self) -> Corpus {
   }
 }
 
-pub fn Corpus.thesaurus(self) -> Thesaurus {
-  options = Options {
-    min_occurrences: @min_occurrences,
-    min_times_in_context: @min_times_in_context,
-  }
+fn Corpus.options(self) -> Options {
+  Options { min_occurrences: @min_occurrences, min_times_in_context: @min_times_in_context }
+}
 
-  Thesaurus(counted(@sequences, @window), options)
+pub fn Corpus.thesaurus(self) -> Thesaurus { Thesaurus(counted(@sequences, @window), @options()) }
+
+// Counts the sequences backward, in batches of two, so that their tokens get other ids.
+pub fn Corpus.batched_thesaurus(self) -> Thesaurus {
+  var counts = Counts(@window)
+  backward = @sequences.reversed()
+  for batch in backward.chunks(2) { counts.merge(counted(copy batch, @window)) }
+  Thesaurus(counts, @options())
 }
 
 // Hundreds of different tokens, from common to too rare. Over 250 of them have "the" just before
@@ -93,15 +98,19 @@ pub fn wide_corpus() -> Corpus {
 // The model is too slow to be asked about all of the wide corpus's tokens.
 pub const wide_tokens: List<Text> = ["the", "item1", "word0", "word30"]
 
-// Counts each of the common lines five times, which is just enough evidence, and the rare ones
-// once.
-pub fn thesaurus_of(common: [Str], rare: [Str] = [], window: Int = 2) -> Thesaurus {
-  var counts = counted(split(rare), window)
-  for _ in 0..5 {
-    for sequence in split(common) { counts.add(sequence) }
-  }
+// Each line is one sequence, and is counted once.
+pub fn thesaurus_of(lines: [Str], window: Int, options: Options = Options {}) -> Thesaurus {
+  Thesaurus(counted(split(lines), window), options)
+}
 
-  Thesaurus(counts)
+// By default, five occurrences are just enough evidence.
+pub fn five_each(lines: [Text]) -> List<Text> { lines.flat_map(line => List.filled(5, line)) }
+
+// Each context that the group cites, with how often each member was seen in it.
+pub fn citations(group: Group) -> List<Text> {
+  group.contexts.map(
+    cited => "{cited.context}: {cited.evidence.map(each => "{each.times}").join(" ")}"
+  )
 }
 
 pub fn is_close(a: F64, b: F64) -> Bool { (a - b).abs() <= 1e-11 }
@@ -128,8 +137,6 @@ pub fn hardware() -> List<Text> {
   lines.grow_by(20, "washer")
   lines
 }
-
-pub fn five_each(lines: [Text]) -> List<Text> { lines.flat_map(line => List.filled(5, line)) }
 
 // It has a family of fasteners and one of fruit. Washer has no context, and nail is rare.
 pub fn catalog() -> List<Text> {

@@ -1,30 +1,30 @@
 import thesaurus { LacksEvidence }
 import ./model
 import ./samples {
-  Corpus, Letter, Sample, after, before, cafe, everything, is_close, thesaurus_of, wide_corpus,
-  wide_tokens,
+  Corpus, Letter, Sample, after, before, cafe, everything, five_each, is_close, thesaurus_of,
+  wide_corpus, wide_tokens,
 }
 
 test "tokens that keep the same company are substitutes, and that company isn't" {
-  found = thesaurus_of(cafe).substitutes("tea")
+  found = thesaurus_of(five_each(cafe), window: 2).substitutes("tea")
   expect found.map(each => each.token) == ["coffee", "juice", "floor"]
   expect found[1].contexts.map(cited => cited.context) == [before("sip", 2), after("slowly")]
 }
 
 test "a neighbor on the other side, or at another distance, isn't shared" {
-  book = thesaurus_of(["left hub", "hub right", "far gap hub"])
+  book = thesaurus_of(five_each(["left hub", "hub right", "far gap hub"]), window: 2)
   comparison = book.compare("left", each("right", "far"))
   expect comparison.similarity == 0.0 and comparison.contexts.is_empty()
   expect book.compare("left", "gap").shared_count == 1
 }
 
 test "ties are in the order of the tokens' bytes" {
-  found = thesaurus_of(["red car", "teal car", "blue car"]).substitutes("red")
+  found = thesaurus_of(five_each(["red car", "teal car", "blue car"]), window: 2).substitutes("red")
   expect found.map(each => (each.token, each.similarity)) == [("blue", 1.0), ("teal", 1.0)]
 }
 
 test "limits cut the lists, and leave the scores alone" {
-  book = thesaurus_of(cafe)
+  book = thesaurus_of(five_each(cafe), window: 2)
   whole = book.compare("tea", "coffee", everything)
   [best] = book.substitutes("tea", limit: 1, max_contexts: 2) else panic("expected one")
   expect best.contexts == whole.contexts[..2] and best.shared_count == 5
@@ -33,7 +33,8 @@ test "limits cut the lists, and leave the scores alone" {
 }
 
 test "a rare token is neither offered nor compared, however well it matches" {
-  book = thesaurus_of(["brew tea daily"], ["brew chai daily", "brew chai daily"])
+  book =
+    thesaurus_of(five_each(["brew tea daily"]) + ["brew chai daily", "brew chai daily"], window: 2)
   lack = LacksEvidence { token: "chai", occurrences: 2, needed: 5 }
   expect book.substitutes("tea").is_empty()
   expect book.substitutes("chai") fails lack
@@ -42,7 +43,7 @@ test "a rare token is neither offered nor compared, however well it matches" {
 }
 
 test "if both tokens lack evidence, the first is reported" {
-  book = thesaurus_of(cafe, ["chai chai mate"])
+  book = thesaurus_of(five_each(cafe) + ["chai chai mate"], window: 2)
   expect book.compare("chai", each("mate", "unseen")) fails LacksEvidence {
     token: "chai",
     occurrences: 2,
@@ -54,7 +55,7 @@ test "if both tokens lack evidence, the first is reported" {
 }
 
 test "a token that's always alone is like nothing" {
-  book = thesaurus_of(["ping", "brew tea"])
+  book = thesaurus_of(five_each(["ping", "brew tea"]), window: 2)
   expect book.substitutes("ping").is_empty()
   expect book.compare("ping", each("ping", "tea")).similarity == 0.0
 }

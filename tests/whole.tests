@@ -2,7 +2,7 @@
 import random
 import thesaurus { Counts, EmptyProfiles, Thesaurus }
 import ./samples {
-  Corpus, Sample, after, before, counted, everything, is_close, thesaurus_of, wide_corpus,
+  Corpus, Sample, after, before, everything, five_each, is_close, thesaurus_of, wide_corpus,
 }
 
 test "other batches, in another order, give the same answers to the last bit" (sample: Sample) {
@@ -13,10 +13,7 @@ test "batches give the same answers among hundreds of tokens" { check_batches(wi
 
 fn check_batches(corpus: Corpus) {
   whole = corpus.thesaurus()
-  var counts = Counts(corpus.window)
-  backward = corpus.sequences.reversed()
-  for batch in backward.chunks(2) { counts.merge(counted(copy batch, corpus.window)) }
-  batched = Thesaurus(counts, whole.options)
+  batched = corpus.batched_thesaurus()
 
   tokens = whole.counts.tokens().filter(token => whole.has_evidence(token))
   for token in tokens {
@@ -36,7 +33,7 @@ fn check_batches(corpus: Corpus) {
 
 test "contexts of equal weight are in the order of their side, distance and bytes" {
   lines: List<Text> = ["x z tea t r", "w y tea s q", "x z chai t r", "w y chai s q", "ping"]
-  book = thesaurus_of(lines)
+  book = thesaurus_of(five_each(lines), window: 2)
   in_order = [
     before("y"),
     before("z"),
@@ -63,7 +60,8 @@ test "an odd one out's contexts of equal weight are in that order too, whoever s
     list.append(["a{number}", "b{number}", "c{number}", "d{number}"])
   }
 
-  :odd(outlier) = thesaurus_of(lines).odd_one_out(list) else panic("expected no tie")
+  book = thesaurus_of(five_each(lines), window: 2)
+  :odd(outlier) = book.odd_one_out(list) else panic("expected no tie")
   expect outlier.contexts.map(cited => cited.context)
     == [before("y"), before("z"), before("x", 2), after("w")]
 }
@@ -74,7 +72,7 @@ test "rounding never takes a similarity past 1" {
 
   // These weaken all of b's contexts alike, so the two profiles stay in proportion.
   for number in 0..each(0..8) { rare.push("b once{number}") }
-  book = thesaurus_of(lines, rare)
+  book = thesaurus_of(five_each(lines) + rare, window: 2)
   :odd(outlier) = book.odd_one_out(["a", "b", "ping"]) else panic("expected no tie")
   for similarity in [book.compare("a", "b").similarity, outlier.others_similarity] {
     expect is_close(similarity, 1.0) and similarity <= 1.0
