@@ -4,7 +4,8 @@ part of thesaurus
 pub data Companion {
   token: Text,
   // How hard it is to put their meetings down to chance. It grows with how often they meet, and
-  // with how far that is above chance. In a large vocabulary, luck alone can reach about 30.
+  // with how far that is above chance. No score is a fixed cutoff, since those that luck alone
+  // gives grow with the window. Random tokens reached about 30 with a window of 2.
   score: F64,
   // Where the companion stands more often than chance, with what adds most to the score first.
   contexts: List<Association>,

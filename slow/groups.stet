@@ -1,13 +1,13 @@
 // Times the grouping of catalogs of five million tokens against asking for all their substitutes.
-// It runs for minutes, so run it by hand:
+// It runs for minutes, and a busy machine can fail it, so run it by hand and by itself:
 //
 //     stet build slow/groups.stet -o tmp/slow_groups && tmp/slow_groups
 import thesaurus { Counts, Group, GroupSettings, Grouping, Similarity, Thesaurus }
-import ../test/support/timing { insist, timed_groups }
+import ../test/support/catalogs { add_to_every_shop }
+import ../test/support/checks { insist }
+import ../test/support/timing { timed_groups }
 
-fn add_to_every_shop(edit counts: Counts, part: Str) {
-  for shop in 0..100 { counts.add(["shop{shop / 2}", part, "shelf{shop / 2}"]) }
-}
+const shops = 50
 
 fn full_size_groups(take counts: Counts) -> Grouping {
   insist(
@@ -18,7 +18,7 @@ fn full_size_groups(take counts: Counts) -> Grouping {
   grouping = timed_groups(Thesaurus(counts), GroupSettings {}, rounds: 1)
   for kind in ["shop", "shelf"] {
     insist(
-      grouping.group_of("{kind}0")?.members == List.filled_by(50, at => "{kind}{at}").sorted(),
+      grouping.group_of("{kind}0")?.members == List.filled_by(shops, at => "{kind}{at}").sorted(),
       "the shops should be one group, and the shelves another",
     )
   }
@@ -33,8 +33,8 @@ fn has_scores(group: Group, similarity: Str, shared_count: Int) -> Bool {
 fn try_parts_with_two_names() {
   var counts = Counts(1)
   for part in 0..8000 {
-    add_to_every_shop(edit counts, "a{part}")
-    add_to_every_shop(edit counts, "b{part}")
+    add_to_every_shop(edit counts, "a{part}", shops)
+    add_to_every_shop(edit counts, "b{part}", shops)
     for _ in 0..2 {
       counts.add(["code{part}", "a{part}"])
       counts.add(["code{part}", "b{part}", "old{part}"])
@@ -62,7 +62,7 @@ fn try_parts_with_two_names() {
 fn try_a_very_large_family() {
   var counts = Counts(1)
   for part in 0..15_000 {
-    add_to_every_shop(edit counts, "part{part}")
+    add_to_every_shop(edit counts, "part{part}", shops)
     for _ in 0..2 + part % 20 { counts.add(["code{part}", "part{part}"]) }
   }
 
@@ -87,10 +87,10 @@ fn try_a_very_large_family() {
 // so grouping takes about a round. The rest allows for noise.
 fn try_names_that_are_kept_from_a_group() {
   var counts = Counts(1), keep_apart = List<List<Text>>()
-  for generic in 0..20 { add_to_every_shop(edit counts, "generic{generic}") }
+  for generic in 0..20 { add_to_every_shop(edit counts, "generic{generic}", shops) }
   for part in 0..8000 {
     for name in ["a{part}", "b{part}"] {
-      add_to_every_shop(edit counts, name)
+      add_to_every_shop(edit counts, name, shops)
       keep_apart.push(["generic0", name])
     }
 

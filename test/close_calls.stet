@@ -2,6 +2,7 @@
 // rounding could make the verdict and its contexts disagree.
 import random
 import thesaurus { Counts, Options, Thesaurus }
+import ./support/checks { insist }
 
 const lists = 12
 const most_copies = 1 << 34
@@ -24,12 +25,12 @@ fn is_odd(take counts: Counts, list: [Str]) -> Bool {
   book = Thesaurus(counts, Options { min_occurrences: 1, min_times_in_context: 1 })
   match book.odd_one_out(list) {
     :odd(odd) => {
-      if odd.token != list[0] { panic("only the token that differs should be odd") }
-      if odd.contexts.is_empty() { panic("an odd one out should cite a context") }
+      insist(odd.token == list[0], "only the token that differs should be odd")
+      insist(not odd.contexts.is_empty(), "an odd one out should cite a context")
       true
     }
     :tie(tied) => {
-      if tied.size != list.size { panic("tokens that are alike should tie together") }
+      insist(tied.size == list.size, "tokens that are alike should tie together")
       false
     }
   }
@@ -57,7 +58,7 @@ fn approach_the_margin(list: [Str], shared_contexts: Int, is_weaker: Bool) {
     if is_odd(counts, list) { odd_at = middle } else { tied_at = middle }
   }
 
-  if odd_at == 0 or tied_at == most_copies { panic("both verdicts should have been given") }
+  insist(odd_at != 0 and tied_at != most_copies, "both verdicts should have been given")
 }
 
 fn main() {

@@ -1,7 +1,9 @@
 // Draws catalogs in which every part keeps the same shops, so that each is a candidate for every
-// other's group. Grouping any of them should take no longer than asking for the substitutes.
+// other's group. Grouping any of them should take no longer than asking for the substitutes. Each
+// gets several tries, but a very busy machine can still fail them all.
 import random
 import thesaurus { Counts, GroupSettings, Similarity, Thesaurus }
+import ./support/catalogs { add_to_every_shop }
 import ./support/timing { is_quick }
 
 const names = 3000
@@ -20,7 +22,7 @@ fn catalog(aliases: Int, grades: Int, edit rng: random.Rng) -> Thesaurus {
     grade = rng.below(grades)
     for alias in 0..aliases {
       token = name(part, alias)
-      for shop in 0..2 * shops { counts.add(["shop{shop / 2}", token, "shelf{shop / 2}"]) }
+      add_to_every_shop(edit counts, token, shops)
       for _ in 0..2 + grade { counts.add(["code{part}", token]) }
     }
 

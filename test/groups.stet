@@ -1,8 +1,10 @@
 // Groups large vocabularies. That's timed against asking for each token's substitutes in turn, so
-// the machine's speed doesn't matter.
+// a slow machine can pass. A busy one can still fail, if it slows one side more than the other.
 import random
 import thesaurus { Counts, GroupSettings, Thesaurus }
-import ./support/timing { insist, timed_groups }
+import ./support/catalogs { add_to_every_shop }
+import ./support/checks { insist }
+import ./support/timing { timed_groups }
 
 const family_size = 2000
 const classes = 200
@@ -43,9 +45,7 @@ fn try_prose() {
 // Every pair has to be compared here, so grouping takes nearly a round. The rest allows for noise.
 fn try_a_family_alone() {
   var counts = Counts(1)
-  for part in part_numbers() {
-    for shop in 0..100 { counts.add(["shop{shop / 2}", part, "shelf{shop / 2}"]) }
-  }
+  for part in part_numbers() { add_to_every_shop(edit counts, part, shops: 50) }
 
   book = Thesaurus(counts)
   parts = part_numbers()

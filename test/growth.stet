@@ -1,6 +1,8 @@
 // Checks that queries whose answers grow with the input don't take time that grows much faster.
-// They're timed against making their thesaurus, so the machine's speed doesn't matter.
+// They're timed against making their thesaurus, so a slow machine can pass. A busy one can still
+// fail, if it slows one side more than the other.
 import thesaurus { Counts, EmptyProfiles, Options, Thesaurus }
+import ./support/checks { insist }
 
 const items = 100_000
 const everything = Int.max_value()
@@ -27,8 +29,8 @@ fn Trial.time<E>(self, name: Literal, calls: Int, call: fn(Thesaurus, Int) -> Bo
   Log.line("timing {name}")
   start = Clock.monotonic()
   for number in 0..calls {
-    if not call(@book, number) { panic("an answer was wrong") }
-    if Clock.monotonic() - start > @allowed { panic("that was too slow") }
+    insist(call(@book, number), "an answer was wrong")
+    insist(Clock.monotonic() - start <= @allowed, "that was too slow")
   }
 }
 

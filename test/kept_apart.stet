@@ -1,7 +1,8 @@
-// Keeps two kinds of part apart, with a list for each of a million pairs.
+// Keeps two kinds of part apart, with a list for each of a million pairs. Grouping has a fixed time
+// limit, so a very slow or busy machine can fail it.
 import random
 import thesaurus { Counts, Group, GroupSettings, Thesaurus }
-import ./support/timing { insist }
+import ./support/checks { insist }
 
 const kind_size = 1000
 const letters = ascii_set_where(c => c is 'a'..='z')

@@ -1,6 +1,7 @@
 // Runs every query on a million tokens, which are counted both whole and in batches.
 import random
 import thesaurus { Counts, Thesaurus }
+import ./support/checks { insist }
 
 const families = 100
 const family_size = 100
@@ -17,10 +18,6 @@ fn session(edit rng: random.Rng) -> List<Text> {
   }
 
   tokens
-}
-
-fn insist(holds: Bool, rule: Literal) {
-  if not holds { panic(rule) }
 }
 
 fn main() {

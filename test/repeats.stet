@@ -1,16 +1,13 @@
 // Skips repeats among five million tokens. That's timed against counting them with the choice off,
-// so the machine's speed doesn't matter.
+// so a slow machine can pass. A busy one can still fail, if it slows one side more than the other.
 import thesaurus { Counts }
+import ./support/checks { insist }
 
 const titles = 500_000
 const title_size = 10
 
 // Skipping takes about twice as long. The rest allows for noise.
 const max_slowdown = 20
-
-fn insist(holds: Bool, rule: Literal) {
-  if not holds { panic(rule) }
-}
 
 // A title is its number's digits, so all are different, though they start alike and many have the
 // same tokens.

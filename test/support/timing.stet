@@ -1,13 +1,10 @@
-// Times grouping against asking for each token's substitutes in turn, so that the machine's speed
-// doesn't matter.
+// Times grouping against asking for each token's substitutes in turn, so that a slow machine can
+// pass. These are real times, so a busy one can still fail, if it slows the grouping more.
 import thesaurus { GroupSettings, Grouping, Thesaurus }
+import ./checks { insist }
 
 // Other work on the machine can slow down any one try.
 const tries = 5
-
-pub fn insist(holds: Bool, rule: Literal) {
-  if not holds { panic(rule) }
-}
 
 // Grouping may take as long as that many rounds of asking for every token's substitutes.
 pub fn timed_groups(book: Thesaurus, settings: GroupSettings, rounds: Int) -> Grouping {
