@@ -28,4 +28,3 @@
 - A list's order and repeats don't affect its odd one out. Mean similarities within 1e-9 of the lowest are a tie.
 - A token with enough occurrences and an empty profile has no substitutes or companions. Its similarity to anything is 0, even to itself.
 - For grouping, two pairs are tied only if their similarities are exactly equal, with no margin. Tied pairs go by their lesser token's bytes, and then by their greater token's.
-- The explorer's `--keep-apart` takes one list each time, with spaces between its tokens. Without `--groups`, the settings are still checked, but change nothing.

@@ -65,19 +65,37 @@ index search as search
 "refund" lacks evidence: it has 1 occurrence, and needs 2
 ```
 
-That's examples/events.stet. To try a file of your own, with a sequence on each line:
+To run that from this folder, use `stet run examples/events.stet`.
 
-    stet build examples/explore.stet -o tmp/explore
-    tmp/explore --window 2 FILE TOKEN...
-    tmp/explore --groups --keep-apart "receipt declined" FILE
+## The explorer
 
-A line ends at LF, CR or CR LF. A token's control characters (U+0000 to U+001F and U+007F to U+009F) are printed in hex, as in `\x1b`. Matching and order go by the real token.
+The explorer tries the package on a file that has one sequence on each line. examples/titles.txt has 15 titles, such as `steel bolt m8`, `brass screw m10` and `iron hinge left`. From this folder, run:
 
-It names any tokens that lack evidence or have no associations, and gives the odd one out of the rest if three different tokens remain. For each context that it cites there, it says whether the odd one has more of it or less.
+```sh
+stet build examples/explore.stet -o tmp/explore
+tmp/explore --window 1 --groups --keep-apart "m8 m10" examples/titles.txt bolt
+```
+```text
+Substitutes for bolt
+  screw                  0.98  brass (1 before), m10 (1 after), m8 (1 after)
+  hinge                  0.11  steel (1 before)
+Companions of bolt
+  m8                     5.44  m8 (1 after)
+  steel                  2.77  steel (1 before)
+  m10                    2.36  m10 (1 after)
+Groups
+  bolt, screw            0.98  brass (1 before), m10 (1 after), m8 (1 after)
+Tokens with no group: 4
+Tokens that lack evidence: 5
+```
 
-With `--groups`, it then prints a line for each group, and how many tokens have no group or lack evidence. The settings are `--min-similarity`, `--min-shared-contexts`, `--allow-companions` and `--keep-apart`, which you can repeat.
+It shows up to five substitutes and five companions for each token that you give, and names any tokens that lack evidence or have no associations. If three different tokens remain, it gives their odd one out, with the contexts that it has more or less of. Try `bolt screw hinge`.
 
-With `--skip-repeats`, it counts each different sequence once, however many spaces or tabs are between its tokens, and first prints `Repeats skipped: N`. A blank line is an empty sequence.
+- `--window` is 2 by default.
+- `--groups` also prints the [groups](#groups). Their settings are `--min-similarity`, `--min-shared-contexts`, `--allow-companions` and `--keep-apart`, which takes one list each time you use it. Without `--groups`, those are checked but change nothing.
+- `--skip-repeats` counts each different sequence once, however many spaces or tabs are between its tokens, and first prints `Repeats skipped: N`.
+
+A line ends at LF, CR or CR LF, and a blank one is an empty sequence. Control characters (U+0000 to U+001F and U+007F to U+009F) are printed in hex, as in `\x1b`, but matching and order go by the real token. A file that isn't UTF-8 gives exit code 1, and a bad option gives 2, with nothing on standard output.
 
 ## Calls
 

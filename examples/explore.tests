@@ -23,6 +23,24 @@ fn output_by_default(text: Str, arguments: Str) -> Text {
   printed
 }
 
+const readme_titles: [u8] = embed "titles.txt"
+
+test "the explorer prints what the README shows" with scenarios {
+  expect output(readme_titles.utf8_lossy(), `--groups --keep-apart "m8 m10" bolt`).lines() == [
+    "Substitutes for bolt",
+    "  screw                  0.98  brass (1 before), m10 (1 after), m8 (1 after)",
+    "  hinge                  0.11  steel (1 before)",
+    "Companions of bolt",
+    "  m8                     5.44  m8 (1 after)",
+    "  steel                  2.77  steel (1 before)",
+    "  m10                    2.36  m10 (1 after)",
+    "Groups",
+    "  bolt, screw            0.98  brass (1 before), m10 (1 after), m8 (1 after)",
+    "Tokens with no group: 4",
+    "Tokens that lack evidence: 5",
+  ]
+}
+
 test "by default, the window is 2, and there are five substitutes with three contexts each"
     with scenarios {
   titles = five_each(List.filled_by(7, number => "buy new steel p{number} m8 zinc box"))
