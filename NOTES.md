@@ -19,6 +19,8 @@
 ## Other rules
 - Batches are merged within one run. Counts can't be saved.
 - If a batch differs both in its window and in skipping repeats, the refusal's message is about the windows.
+- Tokens are compared by their bytes. `has_same_totals` ignores `skip_repeats` and `repeats_skipped`.
+- Unless I skip repeats, no sequence is kept in memory.
 - Companions needn't share a neighbor. For rule 7, a companion cites the sides and distances at which the two tokens were seen together.
 - Answers with equal scores are in the order of their tokens' bytes.
 - Contexts of equal weight are in the order of their side (before, then after), their distance and their neighbor's bytes.
@@ -28,3 +30,8 @@
 - A list's order and repeats don't affect its odd one out. Mean similarities within 1e-9 of the lowest are a tie.
 - A token with enough occurrences and an empty profile has no substitutes or companions. Its similarity to anything is 0, even to itself.
 - For grouping, two pairs are tied only if their similarities are exactly equal, with no margin. Tied pairs go by their lesser token's bytes, and then by their greater token's.
+- Groups are in their headwords' byte order, and the other two lists are in byte order. A group's members go from the most frequent down.
+- A group's contexts are ranked by their weakest member's strength. Each has every member's evidence, in the members' order.
+- `group_of` is one hash lookup. It gives none for a token with no group, and fails with `LacksEvidence` for a rare or unknown one.
+- Repeated, rare and unknown tokens in a list to keep apart are harmless.
+- An option or a setting that's out of range doesn't compile, or panics. `Similarity.of(x)` and `Threshold.of(n)` give none for it, so they can check one that comes from outside.

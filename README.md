@@ -1,10 +1,10 @@
 # thesaurus
 
-A Stet package that builds a thesaurus from your own token sequences, such as a catalog's titles or a log's sessions. It finds likely substitutes (tokens that keep the same company), habitual companions (that company) and the odd one out in a list, each with the contexts that justify it. It can also divide the whole vocabulary into groups of substitutes, for a synonym list. It uses no ports.
+This Stet package builds a thesaurus for a vocabulary that no published one covers. You give it sequences of tokens, such as a catalog's titles or a log's sessions. It finds likely **substitutes** (tokens that keep the same company), habitual **companions** (that company) and the **odd one out** in a list. It can also divide the whole vocabulary into **groups** of substitutes, for a synonym list. Each answer cites the contexts that justify it. The package uses no ports.
 
 ## Start
 
-Add it to your program with `stet add PATH/TO/THIS/FOLDER words/thesaurus`.
+Add it to your program with `stet add PATH/TO/THIS/FOLDER words/thesaurus`. Then count your sequences, make a `Thesaurus` of the counts, and ask it about your tokens.
 
 ```stet
 import words/thesaurus { Counts, GroupSettings, Options, Thesaurus }
@@ -97,85 +97,49 @@ It shows up to five substitutes and five companions for each token that you give
 
 A line ends at LF, CR or CR LF, and a blank one is an empty sequence. Control characters (U+0000 to U+001F and U+007F to U+009F) are printed in hex, as in `\x1b`, but matching and order go by the real token. A file that isn't UTF-8 gives exit code 1, and a bad option gives 2, with nothing on standard output.
 
-## Calls
+## Counting
 
-| Counting | |
-|-|-|
-| `Counts(window, skip_repeats = false)` | Empty counts, which look 1 or more places to each side. Both choices are fields that you can read, and never change. |
-| `add(sequence)` | Counts one whole sequence. A token is any text, so splitting and letter case are up to you. |
-| `merge(batch)` | Adds counts that were made separately, or fails with `DifferentWindows` if their `window` or their `skip_repeats` differs. |
-| `repeats_skipped` | How many sequences were skipped. It's always 0 unless you skip repeats. |
-| `tokens()`, `occurrences(token)`, `total_occurrences()` | The totals for tokens. |
-| `times_in(token, context)`, `times_followed(first, second, distance)` | The totals for neighbors. |
-| `has_same_totals(other)` | Compares two counts, ignoring `skip_repeats` and `repeats_skipped`. |
+- `Counts(window, skip_repeats = false)` makes empty counts, which look 1 or more places to each side. Neither choice can change later.
+- `add(sequence)` counts one sequence. A token is any text, so splitting and letter case are up to you.
+- `merge(batch)` adds counts that were made separately. It fails with `DifferentWindows` if their `window` or `skip_repeats` differs.
 
-| Asking | |
-|-|-|
-| `Thesaurus(counts, options)` | Makes a thesaurus, which never changes. To extend one, add to a copy of its `counts` and make another. |
-| `substitutes(token, limit = 10, max_contexts = 5)` | The most similar tokens, with the contexts that both have. One that's a companion too has `is_also_companion` set. |
-| `compare(first, second, max_contexts = 5)` | The same answer for a pair that you choose, which may share nothing. |
-| `companions(token, limit = 10, max_contexts = 5)` | The tokens that are near it more often than chance, with where they stand. |
-| `odd_one_out(tokens, max_contexts = 5)` | `:odd`, with the contexts that it has `:less` or `:more` of than the others, or `:tie` if several are equally odd. It fails with `TooFewTokens` unless three are different, and then with `EmptyProfiles` if any has no associations. That failure's `tokens` has all such tokens, so you can drop them and ask again. |
-| `associations(token)` | Its whole profile. |
-| `has_evidence(token)` | Whether it was seen often enough. If not, the five calls above fail with `LacksEvidence`. |
-| `groups(settings, max_contexts = 5)` | All the groups of substitutes, as a `Grouping`. |
+**Skip repeats** when a copy tells you nothing new, as when sellers paste the same title. Otherwise boilerplate turns up as synonyms. Leave it off when repeats are real evidence, as they are in an event log. A repeat has exactly the same tokens, in the same order, as any earlier sequence, even an empty one. It only adds 1 to `repeats_skipped`.
 
-`Options` has `min_occurrences` (5 by default), below which a token lacks evidence, and `min_times_in_context` (2), below which a context is dropped. Lower them for little data, and raise them for noisy data.
+## Asking
 
-## Skipping repeats
+`Thesaurus(counts, options)` makes a thesaurus, which never changes. To extend one, add to a copy of its `counts` and make another. A token **lacks evidence** if it occurs fewer than `min_occurrences` times (5 by default), and a context is dropped if it occurs fewer than `min_times_in_context` times (2). Lower those `Options` for little data, and raise them for noisy data.
 
-Use `Counts(window: 2, skip_repeats: true)` when a copy tells you nothing new, as when sellers paste the same title into a catalog. Otherwise five copies give all its tokens evidence, and boilerplate turns up as synonyms. Leave it off when repeats are real evidence, as the sessions in an event log are.
+- `substitutes(token, limit = 10)` gives the most similar tokens, and marks any that are companions too.
+- `compare(first, second)` gives the same answer for a pair that you choose.
+- `companions(token, limit = 10)` gives the tokens that are near it more often than chance.
+- `odd_one_out(tokens)` gives `:odd`, or `:tie` if several are equally odd. It fails with `TooFewTokens` unless three are different, and then with `EmptyProfiles` if any has no associations, so that you can drop those and ask again.
+- `associations(token)` gives its whole profile.
 
-A repeat has exactly the same tokens, by their bytes and in the same order, as any sequence that's already been counted, even an empty one. It adds 1 to `repeats_skipped`, and nothing else. If you count in batches, make the same choice for all of them. A sequence that's in several is then counted once. To do that, a merge goes through the batch's different sequences, which takes about as long as counting them.
-
-**It costs memory,** since every different sequence is kept for as long as the counts or their thesaurus are. That's about 4 bytes for each token and 50 to 60 for each sequence. Repeats cost nothing, and nothing is kept with the choice off. Five million tokens with hardly any repeats took another 45 MB in sequences of ten, and 160 MB in sequences of two. Counting and profiling them took 2 to 5 s.
+These fail with `LacksEvidence` unless `has_evidence(token)` is true. Answers and groups cite up to `max_contexts` contexts, which is 5 by default. `stet doc thesaurus.stet -v` lists every call and type.
 
 ## Groups
 
-| `GroupSettings` | Default | |
+`groups(settings)` starts with each token alone, and takes the pairs from the most similar down. Each pair joins its tokens' groups if the result is **sound**, which means that its members all have evidence and meet these `GroupSettings`:
+
+| Setting | Default | Rule |
 |-|-|-|
-| `min_similarity` | 0.5 | Every two members are at least this similar, from 0 to 1. Falling short by 1e-9 or less counts as reaching it. |
-| `min_shared_contexts` | 2 | At least this many contexts, 1 or more, are associations of all the members at once. |
-| `allow_companions` | false | Unless it's true, no member is a companion of another, in either direction. |
-| `keep_apart` | no lists | No two members are in the same one of these lists. Repeated, rare and unknown tokens in them are harmless. |
+| `min_similarity` | 0.5 | Every two members are at least this similar, to within 1e-9. It's from 0 to 1. |
+| `min_shared_contexts` | 2 | At least this many contexts, 1 or more, are associations of all the members. |
+| `allow_companions` | false | Unless it's true, no member is a companion of another. |
+| `keep_apart` | no lists | No two members are in the same list. |
 
-The two numbers have ranged types, as in `Options`, so one that's out of range doesn't compile, or panics. To check one that comes from outside, use `Similarity.of(x)` or `Threshold.of(n)`, which give none for it.
+The result has the `groups`, the `ungrouped` tokens and those `lacking_evidence`, and `group_of(token)` looks a token up. A group's most frequent member is its `headword()`, and its `similarity` is that of its least similar pair.
 
-A group is **sound** if it has two or more members, which all have evidence and meet those settings. Each token starts alone. The pairs are taken from the most similar down, with ties in byte order, and each joins its two tokens' groups if the result is sound.
-
-| `Grouping` | |
-|-|-|
-| `groups` | The groups, in their headwords' byte order. |
-| `ungrouped`, `lacking_evidence` | The tokens that have evidence but no group, and the supplied tokens that lack it, each in byte order. |
-| `group_of(token)` | Its group, or none, by one hash lookup. A rare or unknown token fails with `LacksEvidence`. |
-
-A `Group` has its `members`, with the most frequent first, and that one is its `headword()`. Its `similarity` is that of its least similar pair. `shared_count` says how many contexts all the members share, and `contexts` has the best of those, ranked by their weakest member's strength. Each has every member's `evidence`, in the members' order.
-
-**Read the groups before you use them as synonyms.** A group can hold opposites, since "receipt" and "declined" keep the same company, so put such tokens in `keep_apart`. A group can also arise by chance on thin evidence, as when two rare tokens each had the same two neighbors twice. Look at the `times` that it cites, and raise `min_times_in_context` if they're low. See [Limits](#limits).
-
-These are measurements on one machine, and not ceilings. The time grows with the number of pairs that share contexts, and with how many they share. The first three inputs have five million tokens, about 100,000 of them different.
-
-| Input | Window | Grouping | Every token's substitutes |
-|-|-|-|-|
-| Random tokens, a few of them very common | 2 | 13 to 15 s, or up to 20 s with the loosest settings | About 5 minutes |
-| 8,000 parts that each have two names | 1 | 19 to 25 s | 60 to 120 s |
-| One family of 15,000 | 1 | 25 to 40 s | 60 to 95 s |
-| A family of 2,000 in titles of three tokens | 1 | Under a second | About a second |
-| The same, with a million lists of two to keep apart | 1 | About a second | About a second |
-| A family of 2,000 in titles of ten tokens | 5 | 6 to 8 s, and 13 s in an earlier version | 10 to 21 s |
-
-Grouping can be the slower of the two. When those 16,000 names were each kept apart from the group that they were most like, it took 115 s, a little more than their substitutes. It never holds all the pairs, only a batch of the best for each token.
+**Read the groups before you use them as synonyms.** Opposites such as "receipt" and "declined" keep the same company, so put them in `keep_apart`.
 
 ## How it scores
 
-- A **context** is a neighbor, a side and a distance. A token's **profile** keeps the contexts that it has more often than if its neighbors were drawn at random from all the other occurrences. Each has a **strength**, log2(observed / expected).
-- **Similarity** is the cosine of two profiles, from 0 to 1.
-- The **odd one out** has the lowest mean similarity to the rest. It cites the contexts that the others share and it has less strongly. If it's odd mainly for the contexts that it has more strongly, it cites those too.
+- A **context** is a neighbor, a side and a distance. It's an **association** of a token that has it more often than if its neighbors were drawn at random from all the other occurrences. Its **strength** is log2(observed / expected).
+- A token's **profile** is all its associations, and **similarity** is the cosine of two profiles, from 0 to 1.
+- The odd one out has the lowest mean similarity to the rest. It cites the contexts that the others share and it has `:less` of. If it's odd mainly for those that it has `:more` of, it cites them too.
 - A companion's **score** is the Poisson deviance of its contexts, which grows with both frequency and strength.
 
-Scores rank answers, and aren't tests of significance. Ten million purely random tokens gave some rare tokens a similarity above 0.5. So look at the `times` of what's cited before you trust a thin answer.
-
-Those ten million tokens, 100,000 of them different, took 4 s and 700 MB to count and profile with a window of 2. A token's substitutes and companions then took about 6 ms. Everything is in memory, which grows with the number of different pairs in the window.
+Scores rank answers, and aren't tests of significance. Ten million random tokens gave some rare ones a similarity above 0.5. So look at the `times` that an answer cites, and raise `min_times_in_context` if they're low.
 
 ## Limits
 
@@ -187,40 +151,54 @@ Those ten million tokens, 100,000 of them different, took 4 s and 700 MB to coun
 - **Rounding can order similarities that ought to tie.**
 - **The explorer doesn't split at commas, or at no-break and other non-ASCII spaces,** in a line or in a list to keep apart. A list with fewer than two known tokens, such as `bolt,screw`, keeps nothing apart.
 
+## Time and memory
+
+These are measurements on one machine, and not ceilings. Everything is in memory, which grows with the number of different pairs in the window.
+
+Ten million tokens, 100,000 of them different, took 4 s and 700 MB to count and profile with a window of 2. A token's substitutes and companions then took about 6 ms.
+
+Skipping repeats keeps every different sequence, at about 4 bytes for each token and 50 to 60 for each sequence. Five million tokens took 2 to 5 s, and another 45 MB in sequences of ten, or 160 MB in sequences of two.
+
+Grouping's time grows with the number of pairs that share contexts, and with how many they share. It never holds all the pairs at once. The first three inputs here have five million tokens, about 100,000 of them different. The substitutes' times were scaled up from every eleventh token.
+
+| Input | Window | Grouping | Every token's substitutes |
+|-|-|-|-|
+| Random tokens, a few of them very common | 2 | 13 to 15 s, or up to 20 s with the loosest settings | About 5 minutes |
+| 8,000 parts that each have two names | 1 | 19 to 25 s | 60 to 120 s |
+| One family of 15,000 | 1 | 25 to 40 s | 60 to 95 s |
+| A family of 2,000 in titles of three tokens | 1 | Under a second | About a second |
+| The same, with a million lists of two to keep apart | 1 | About a second | About a second |
+| A family of 2,000 in titles of ten tokens | 5 | 6 to 8 s | 10 to 21 s |
+
+Grouping can be the slower of the two. When those 16,000 names were each kept apart from the group that they were most like, it took 115 s, a little more than their substitutes.
+
 ## What's proved
 
-These hold for every call that returns. They don't say that any score is right, or that an answer is the best one. That's [only tested](#whats-only-tested).
-- **Counting.** Adding a sequence that isn't skipped adds exactly its own tokens, its length, and its own pairs within the window. Two tokens that never share a sequence are never neighbors, whether or not you skip repeats.
-- **Repeats.** A sequence is skipped exactly when you chose to skip repeats and supplied the very same one before, so two that differ are never confused. Skipping adds 1 to `repeats_skipped`, and changes no total. With the choice off, no sequence is skipped, or kept in memory.
-- **Batches.** Merging adds up the totals for every token and pair, and the grand total. If you skip repeats, it adds those of just the sequences that are new. Either way, counting in batches gives the same totals and the same number skipped (proved.stet). A merge is refused exactly when the windows or the choices to skip differ, and then changes nothing.
-- **Rare tokens.** A token has evidence exactly when your sequences hold it at least `min_occurrences` times. If you skip repeats, each different sequence counts once. Asking a `Thesaurus` about tokens fails with `LacksEvidence` exactly when one of them lacks it, and reports the first, with its true count. No such token is offered as a substitute or a companion, and nor is the token that you asked about.
-- **Chance.** `associations` lists, once each, exactly the contexts that the token had more often than chance, and at least `min_times_in_context` times. Chance is worked out from the counts, with no rounding.
-- **What's cited.** Every context cited for a substitute or a comparison is such an association of both tokens. Every one cited for a companion is an association of your token, with the companion as its neighbor. Each was seen exactly as often as is cited.
-- **Something is cited.** Unless `max_contexts` is 0, every substitute and companion cites a context, and so does every comparison whose similarity isn't 0. No answer cites more than `max_contexts`.
-- **Only the limit leaves a token out.** A list of substitutes or companions has no repeats, and is never longer than `limit`. If it's shorter, it has every other token with evidence that qualifies: for substitutes, by sharing an association with yours, and for companions, by being the neighbor in one.
-- **Which lists get a verdict.** A list gets one exactly when three of its tokens are different, and every token has evidence and at least one association. If they all have evidence, it fails with `TooFewTokens` exactly when fewer than three are different. `EmptyProfiles` names exactly the list's tokens that have no associations, once each, in the order of their bytes.
-- **What a verdict names.** The odd or tied tokens are from the list. A tie has no repeats, and is never of just one token. A context that the odd one is said to have less of is an association of at least two of the others, and one that it's said to have more of is an association of its own.
-- **Every group is sound.** It has two or more members, all with evidence, and at least `min_shared_contexts` contexts are associations of them all. No two are in the same list to keep apart, or are companions unless you allow it. The similarity that's worked out for every two members reaches `min_similarity`, to within 1e-9. That it's worked out correctly, and is what `compare` gives, is only tested.
-- **Every token has one place.** Each token that you supplied is in just one group or one of the two lists, and just once. It's in `lacking_evidence` exactly when it lacks evidence.
-- **What a group cites.** Every context that it cites is an association of each member, and was seen with that member exactly as often as is cited. It cites `shared_count` of them, or `max_contexts` if that's fewer.
-- **What the explorer prints.** No line of its answers holds a control character. That each one is spelled as its escape, and that other characters are left alone, is only tested. Its messages about a bad option or file come from Stet's libraries, and aren't covered.
+`stet prove` shows that these hold for every call that returns.
+- **Counting is exact.** A sequence that's counted adds just its own tokens, and its own pairs within the window. Two tokens that never share a sequence are never neighbors.
+- **Only repeats are skipped.** A sequence is skipped exactly when you chose that and supplied the very same one before. It then changes no total.
+- **Batches give the same totals,** and the same number skipped. A merge is refused exactly when the windows or the choices to skip differ, and then changes nothing.
+- **Rare tokens are reported.** Asking a `Thesaurus` about tokens fails with `LacksEvidence` exactly when one lacks it, and reports the first, with its true count. Neither a rare token nor the one that you asked about is offered as a substitute or a companion.
+- **Associations beat chance.** They're exactly the contexts that a token had more often than chance, and at least `min_times_in_context` times.
+- **What's cited was observed,** exactly as often as is said. A context cited for a substitute, a comparison or a group is an association of each of its tokens. One cited for a companion is an association of your token, with the companion as its neighbor.
+- **Something is cited.** Unless `max_contexts` is 0, every substitute, companion and group cites a context, as does every comparison whose similarity isn't 0. None cites more than `max_contexts`.
+- **Only the limit leaves a token out.** A list of substitutes or companions has no repeats, and keeps to `limit`. If it's shorter, it has every other token with evidence that shares an association with yours (for substitutes), or is the neighbor in one (for companions).
+- **A list gets a verdict** exactly when three of its tokens are different, and all have evidence and an association. `EmptyProfiles` names exactly those that have no association.
+- **A verdict names tokens from your list.** A `:less` context is an association of at least two of the others, and a `:more` context is one of the odd token's own.
+- **Every group is sound,** and has two or more members. That goes by the similarities that grouping works out, whose values are only tested.
+- **Every token has one place,** in a group or in one of the two lists. It's in `lacking_evidence` exactly when it lacks evidence.
+- **No line of the explorer's answers holds a control character.** That doesn't cover its messages about a bad option or file, which come from Stet's libraries.
 
-## What's checked on every call
-
-- That an odd one out has a context to cite. This depends on sums of floats, so the call would panic sooner than return one that has none. Rounding grows with the list, but searches for the closest call in lists of up to two million tokens didn't cause that.
-- Indexes and sums, so a total past the largest Int would panic.
+That an odd one out has a context to cite is checked on every call, and so are indexes and sums. A call would panic sooner than break those.
 
 ## What's only tested
 
-The proofs stop at floats. So these are compared with a slow, plain model (tests/model.tests), on generated sequences of five tokens and on a catalog of several hundred:
-- All strengths, similarities, scores and contributions, and so that only associations go into them.
-- All rankings, and so which answers and contexts a limit keeps.
-- Which token is the odd one out, when there's a tie, and that the odd one does have less or more of each context that it cites.
-
-Those tests also cover `shared_count`, `is_also_companion`, that `shared_by` leaves nobody out, that a tie isn't empty, and that an answer with no limit cites each of its contexts once.
-
-Groupings are compared with the model on those generated sequences, on 200 catalogs in which dozens of tokens compete, and on a few larger ones whose parts have several names. So it's only tested that the groups are the ones that the order of pairs defines, and so that any are found at all. The same goes for a group's `similarity` and `shared_count`, that it cites no context twice, every order in a grouping, and `group_of`.
-
-For batches and repeats, the totals are proved, and it's only tested that the same totals give the same answers. In those tests, batches change no answer, even in its last bit, and skipping repeats gives the same associations, substitutes, companions and groups as weeding them out by hand. A script times skipping on five million tokens. Its memory was only measured by hand.
-
-Other tests cover the defaults, the failures' messages, the explorer's line endings, verdicts, groups and number skipped, which side is called `before`, `tokens`, `has_same_totals`, the order of ties, and odd ones out that are just inside or outside a tie. They also find families that were planted in a noisy catalog, and run a million tokens. Scripts search for close calls in long lists, and check that a query doesn't take quadratic time on a very common token or a large vocabulary. Others time grouping against asking for substitutes, on five million tokens, on a family of 2,000 and on drawn catalogs of many shapes, and time a million lists to keep apart. slow/groups.stet, which is run by hand, times the parts with two names and the family of 15,000. Grouping's memory was only measured by hand.
+The proofs don't say that any score is right, or that an answer is the best one. These promises rest on tests alone, many of which compare the package with a slow, plain model. `stet test --scripts` runs them.
+- Strengths, similarities, scores and contributions are as described above, and rest only on associations.
+- Answers and their contexts are in the right order, so a limit keeps the best, and no context is cited twice.
+- The right token is the odd one out, or the right ones tie, and it does have less or more of each context that it cites.
+- The groups are those that taking every pair in order gives. The proofs alone would allow finding none.
+- Batches, and skipping repeats in place of removing them by hand, change no answer. Only their totals are proved.
+- An answer's other details are right, such as `shared_count`, `is_also_companion` and that `shared_by` leaves nobody out. So are `group_of`, `tokens`, `has_same_totals`, the defaults and the failures' messages.
+- The explorer does the rest of what's described above.
+- Large inputs take a reasonable time. Memory was only measured by hand.
